@@ -1,0 +1,72 @@
+// Small plans for tests, written by hand or generated.
+import ./plan { Aftershock, CutoffFault, Function, Machines, Plan, System, SystemId }
+
+// Systems s0, s1… of these sizes, and functions f0, f1… with these needs. A cutoff takes 5 minutes,
+// a startup takes 10, and each deadline is an hour.
+pub fn simple_plan(machines: Machines, sizes: [Machines], needs: [List<SystemId>]) -> Plan {
+  Plan {
+    machines,
+    cutoff_attempts: 2,
+    systems: List.filled_by(sizes.size, id => System {
+      name: "s{id}",
+      machines: sizes[id],
+      startup_time: 10m,
+      copy_age: 0s,
+      cutoff_time: 5m,
+    }),
+    functions: List.filled_by(needs.size, rank => Function {
+      name: "f{rank}",
+      needs: Set.of(needs[rank]),
+      deadline: 1h,
+    }),
+    aftershocks: [],
+  }
+}
+
+// The ranges are narrow, so that systems are often shared and things often happen at one instant.
+pub type Few = Int where 0 <= it <= 4
+pub type Room = Int where 0 <= it <= 14
+pub type Short<T> = List<T> where it.size <= 6
+
+pub data SystemSketch {
+  machines: Few,
+  startup: Few,
+  cutoff: Few,
+  age: Few,
+  faults: Short<CutoffFault>,
+}
+
+pub data FunctionSketch { needs: [Few; 3], deadline: Room }
+pub data AftershockSketch { at: Room, lost: Few }
+
+pub data Sketch {
+  machines: Room,
+  retries: Few,
+  systems: [SystemSketch; 5],
+  functions: Short<FunctionSketch>,
+  aftershocks: Short<AftershockSketch>,
+}
+
+pub fn Sketch.plan(self) -> Plan {
+  Plan {
+    machines: @machines,
+    cutoff_attempts: @retries + 1,
+    systems: List.filled_by(@systems.size, id => System {
+      name: "s{id}",
+      machines: @systems[id].machines,
+      startup_time: 1m * @systems[id].startup,
+      copy_age: 1m * @systems[id].age,
+      cutoff_time: 1m * @systems[id].cutoff,
+      cutoff_faults: @systems[id].faults,
+    }),
+    functions: List.filled_by(@functions.size, rank => Function {
+      name: "f{rank}",
+      needs: Set.of(@functions[rank].needs.map(id => SystemId(id))),
+      deadline: 1m * @functions[rank].deadline,
+    }),
+    aftershocks: @aftershocks.map(shock => Aftershock {
+      at: 1m * shock.at,
+      machines_lost: shock.lost,
+    }),
+  }
+}
