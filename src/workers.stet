@@ -1,0 +1,61 @@
+// The jobs that run side by side during a drill. Workers decide nothing: they only post news.
+import ./drill_clock
+import ./main_site { MainSite }
+import ./plan { Aftershock, Attempts, CutoffFault, Plan, SystemId }
+import ./standby { News }
+
+pub type Job = cut_off(SystemId) | start_up(SystemId, since: Duration) | strike(Aftershock)
+
+pub shared port Inbox = Tray { post, take_all }
+
+pub data Tray { news: List<News> = [] }
+
+pub fn Tray.post(edit self, item: News) { @news.push(item) }
+
+// The news is sorted, so that nothing depends on which worker happened to post first.
+pub fn Tray.take_all(edit self) -> List<News> { replace(edit @news, []).sorted_by(reading_order) }
+
+// All the news of one cutoff comes from one worker, and stays in the order that it was posted.
+fn reading_order(news: News) -> (Int, Int) {
+  match news {
+    :aftershock(machines_lost) => (0, machines_lost)
+    :cutoff_confirmed(id) | :cutoff_failed(id, _, _) | :cutoff_given_up(id) => (1, id)
+    :started(id, _) => (2, id)
+  }
+}
+
+pub fn work(plan: Plan, job: Job) {
+  // A cutoff is confirmed only when that very original has refused a write.
+  claim before Inbox.post(item) {
+    if item is :cutoff_confirmed(confirmed) {
+      last MainSite.cut_off(id: confirmed) returned :write_refused
+    }
+  }
+
+  match job {
+    :cut_off(id) => cut_off(id, plan.cutoff_attempts)
+    :start_up(id, since) => {
+      drill_clock.sleep(plan.systems[id].startup_time)
+      Inbox.post(:started(id, since))
+    }
+    :strike(aftershock) => {
+      drill_clock.sleep(aftershock.at)
+      Inbox.post(:aftershock(aftershock.machines_lost))
+    }
+  }
+}
+
+fn cut_off(id: SystemId, attempts: Attempts) {
+  for attempt in 1..=attempts {
+    fault: CutoffFault = match MainSite.cut_off(id, attempt) {
+      :write_refused => return Inbox.post(:cutoff_confirmed(id))
+      :unconfirmed(reason) => reason
+      :timed_out | :malformed => :no_answer
+      :canceled => fail NoAnswer {}
+    }
+
+    Inbox.post(:cutoff_failed(id, attempt, fault))
+  }
+
+  Inbox.post(:cutoff_given_up(id))
+}
