@@ -1,0 +1,111 @@
+// Watches the standby site, and notes each change with its time.
+import ./choice { Shortage }
+import ./plan { CutoffFault, Machines, Plan, SystemId }
+import ./standby { News, Original, Replacement, Standby }
+
+// How a business function stands.
+pub type Service = recovering | in_service | blocked | no_room(Shortage)
+
+pub type Change =
+  | aftershock(machines_lost: Int, machines_left: Machines)
+  | cutoff_failed(SystemId, attempt: Int, CutoffFault)
+  | original(SystemId, Original)
+  | replacement(SystemId, Replacement)
+  | function(rank: Size, Service)
+
+pub data Event { at: Duration, change: Change }
+
+pub fn service(site: Standby, rank: Size) -> Service {
+  require rank < site.plan.functions.size
+
+  // A function is back just when it's retained and each of its systems accepts writes.
+  claim (result is :in_service)
+    == (site.status.decisions[rank] is :retained
+      and every id in site.plan.functions[rank].needs { site.status.replacements[id] is :writable })
+
+  // No old copy can write to a function that's back.
+  claim if result is :in_service {
+    every id in site.plan.functions[rank].needs { site.status.originals[id] is :cut_off }
+  }
+
+  match site.status.decisions[rank] {
+    :retained => {
+      is_up = site.plan.functions[rank].needs.all(id => site.status.replacements[id] is :writable)
+      if is_up { :in_service } else { :recovering }
+    }
+    :blocked => :blocked
+    :no_room(shortage) => :no_room(shortage)
+  }
+}
+
+// The private fields hold what was last noted.
+pub type Journal {
+  pub readonly events: List<Event>,
+  machines: Machines,
+  originals: List<Original>,
+  replacements: List<Replacement>,
+  services: List<Service?>,
+}
+
+pub fn Journal.new(plan: Plan) -> Journal {
+  Journal {
+    events: [],
+    machines: plan.machines,
+    originals: List.filled(plan.systems.size, :unconfirmed),
+    replacements: List.filled(plan.systems.size, :off),
+    services: List.filled(plan.functions.size, none),
+  }
+}
+
+// Notes what has changed now that the site has heard this news. A cutoff is noted before the writes
+// that it allows, and a function is given up before its systems stop.
+pub fn Journal.note(edit self, now: Duration, news: [News], site: Standby) {
+  @note_news(now, news, site)
+  @note_functions(now, site, state => state is :blocked | :no_room(_))
+  @note_replacements(now, site, state => state is :off)
+  @note_functions(now, site, state => state is :recovering)
+  @note_replacements(now, site, state => state is not :off)
+  @note_functions(now, site, state => state is :in_service)
+}
+
+fn Journal.add(edit self, at: Duration, change: Change) { @events.push(Event { at, change }) }
+
+fn Journal.note_news(edit self, now: Duration, news: [News], site: Standby) {
+  if news.any(item => item is :aftershock(_)) {
+    @add(now, :aftershock(@machines - site.status.machines, site.status.machines))
+    @machines = site.status.machines
+  }
+
+  for item in news {
+    if item is :cutoff_failed(id, attempt, fault) { @add(now, :cutoff_failed(id, attempt, fault)) }
+  }
+
+  for id, original in site.status.originals {
+    if replace(edit @originals[id], original) != original { @add(now, :original(id, original)) }
+  }
+}
+
+fn Journal.note_replacements(
+  edit self,
+  now: Duration,
+  site: Standby,
+  is_due: fn(Replacement) -> Bool,
+) {
+  for id, state in site.status.replacements {
+    if state != @replacements[id] and is_due(state) {
+      @replacements[id] = state
+      @add(now, :replacement(id, state))
+    }
+  }
+}
+
+fn Journal.note_functions(edit self, now: Duration, site: Standby, is_due: fn(Service) -> Bool) {
+  for rank in 0..site.plan.functions.size {
+    state = service(site, rank)
+    is_still_short = state is :no_room(_) and @services[rank] is some(:no_room(_))
+    if @services[rank] != state and not is_still_short and is_due(state) {
+      @services[rank] = state
+      @add(now, :function(rank, state))
+    }
+  }
+}
