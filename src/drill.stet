@@ -1,0 +1,59 @@
+// Runs a drill. Every cutoff, startup and aftershock has a task of its own, and one coordinator
+// owns the standby site and acts on their news.
+import queue
+import tasks
+import ./drill_clock { DrillClock, Timekeeper }
+import ./journal { Event, Journal }
+import ./main_site { MainSite, SimulatedMainSite }
+import ./plan { Plan }
+import ./standby { News, Standby }
+import ./workers { Inbox, Job, Tray }
+
+// What happened, and how the site was left.
+pub data Outcome { events: List<Event>, site: Standby }
+
+pub fn run(plan: Plan) -> Outcome {
+  with DrillClock = Timekeeper(), Inbox = Tray {} {
+    with MainSite = SimulatedMainSite { systems: plan.systems } {
+      // A job that had to wait for another to end would stop the clock, and so wait forever.
+      queue.Queue<Job>.new(64).feed_workers(
+        max_tasks: tasks.unlimited,
+        start => coordinate(plan, job => {
+          DrillClock.enlist()
+          if not start(job) { fail NoAnswer {} }
+        }),
+        // A worker fails only if it's canceled, which `feed_workers` reports by itself.
+        job => drill_clock.as_worker(() => workers.work(plan, job)) catch NoAnswer {} {},
+      )
+    }
+  }
+}
+
+fn coordinate(plan: Plan, start: fn(Job) fails NoAnswer) -> Outcome {
+  for id in 0..plan.systems.size { start(:cut_off(id)) }
+  for aftershock in plan.aftershocks { start(:strike(aftershock)) }
+
+  var site = Standby(plan), log = Journal(plan), news = List<News>()
+  loop {
+    noted = log.events.size
+    log.note(DrillClock.now(), news, site)
+    for event in log.events[noted..] {
+      if event.change is :replacement(id, :starting(since)) { start(:start_up(id, since)) }
+    }
+
+    news = next_news() else break
+    site.hear(DrillClock.now(), news)
+  }
+
+  Outcome { events: log.events, site }
+}
+
+// Lets time pass until there's news. Returns none once every worker is done.
+fn next_news() -> List<News>? {
+  loop {
+    drill_clock.wait_until_idle()
+    news = Inbox.take_all()
+    if not news.is_empty() { return news }
+    if not DrillClock.advance() { return none }
+  }
+}

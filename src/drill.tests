@@ -1,0 +1,131 @@
+import ./journal { Change }
+import ./plan { Aftershock, SystemId }
+import ./samples { Sketch, simple_plan }
+
+fn Outcome.times(self, change: Change) -> List<Duration> {
+  @events.filter(event => event.change == change).map(event => event.at)
+}
+
+test "cutoffs and startups all run at once" {
+  outcome = run(simple_plan(3, [1, 1, 1], [[0, 1, 2]]))
+  expect outcome.times(:function(0, :in_service)) == [10m]
+}
+
+test "a replacement that's ready waits for a slow cutoff" {
+  var plan = simple_plan(1, [1], [[0]])
+  plan.cutoff_attempts = 3
+  plan.systems[0].cutoff_faults = [:no_answer, :still_writable]
+  outcome = run(plan)
+  expect outcome.times(:replacement(0, :read_only)) == [10m]
+  expect outcome.times(:replacement(0, :writable)) == [15m]
+}
+
+test "an aftershock at the instant that a function would return comes first" {
+  var plan = simple_plan(2, [1, 1], [[0], [1]])
+  plan.aftershocks = [Aftershock { at: 10m, machines_lost: 1 }]
+  expect run(plan).times(:replacement(1, :writable)).is_empty()
+}
+
+test "every order of tasks gives the same events" {
+  var plan = simple_plan(6, [2, 2, 2, 1], [[0, 1], [0, 2], [3]])
+  plan.systems[1].cutoff_faults = [:no_answer, :no_answer]
+  plan.aftershocks = [0m, 10m, 10m, 20m].map(at => Aftershock { at, machines_lost: 1 })
+  expected = run(plan).events
+  expect simulate(only: [], () => run(plan)).events == expected
+}
+
+test "a canceled drill fails, and gives no partial outcome" {
+  _ = tasks.within(1s, () => {
+    _ = tasks.sleep(2s)
+    expect run(simple_plan(1, [1], [[0]])) fails _
+  })
+}
+
+// What accepts writes, and what's in service.
+data Picture { systems: Set<Int> = Set(), functions: Set<Int> = Set() }
+
+// No sketch has anything left to do by then.
+const last_minute = 30
+
+// A plain model with no tasks and no news, which works out each minute from the plan.
+fn modeled(plan: Plan) -> List<Picture> {
+  var pictures = List<Picture>(), running_since = Map<SystemId, Duration>()
+  for minute in 0..=last_minute {
+    now = 1m * minute
+    lost = plan.aftershocks.sum(shock => if shock.at <= now { shock.machines_lost } else { 0 })
+
+    var wanted = Set<SystemId>(), retained = List<Int>()
+    for rank, function in plan.functions {
+      together = wanted.union(function.needs)
+      is_hopeless = function.needs.any(id => {
+        system = plan.systems[id]
+        system.cutoff_faults.size >= plan.cutoff_attempts
+          and system.cutoff_time * plan.cutoff_attempts <= now
+      })
+
+      if not is_hopeless
+          and together.keys().sum(id => plan.systems[id].machines) <= max(plan.machines - lost, 0) {
+        wanted = together
+        retained.push(rank)
+      }
+    }
+
+    var picture = Picture {}
+    running_since.retain((id, _) => wanted.has(id))
+    for id in wanted {
+      system = plan.systems[id]
+      faults = system.cutoff_faults.size
+      is_started = running_since.get_or_insert(id, now) + system.startup_time <= now
+      is_cut_off = faults < plan.cutoff_attempts and system.cutoff_time * (faults + 1) <= now
+      if is_started and is_cut_off { picture.systems.add(id) }
+    }
+
+    picture.functions =
+      Set.of(retained.filter(rank => plan.functions[rank].needs.all(id => picture.systems.has(id))))
+    pictures.push(picture)
+  }
+
+  pictures
+}
+
+fn Outcome.picture(self, now: Duration) -> Picture {
+  var picture = Picture {}
+  for event in @events.filter(event => event.at <= now) {
+    match event.change {
+      :replacement(id, :writable) => _ = picture.systems.add(id)
+      :replacement(id, _) => _ = picture.systems.swap_remove(id)
+      :function(rank, :in_service) => _ = picture.functions.add(rank)
+      :function(rank, _) => _ = picture.functions.swap_remove(rank)
+      else => {}
+    }
+  }
+
+  picture
+}
+
+test "each minute of a drill matches the model" (sketch: Sketch) {
+  outcome = run(sketch.plan())
+  for minute, picture in modeled(sketch.plan()) { expect outcome.picture(1m * minute) == picture }
+
+  expect outcome.events.map(event => event.at).is_sorted()
+  expect outcome.site.status.replacements.all(state => state is :off | :writable)
+}
+
+test "the journal has each cutoff before its replacement's first write" (sketch: Sketch) {
+  changes = run(sketch.plan()).events.map(event => event.change)
+  for at, change in changes {
+    if change is :replacement(id, :writable) { expect changes[..at].has(:original(id, :cut_off)) }
+  }
+}
+
+test "no function would gain a minute of service if those below it didn't exist" (sketch: Sketch) {
+  whole = run(sketch.plan())
+  for count in 1..sketch.functions.size {
+    var plan = sketch.plan()
+    plan.functions.truncate(count)
+    alone = run(plan)
+    for minute in 0..=last_minute {
+      expect whole.picture(1m * minute).functions.has_all(alone.picture(1m * minute).functions)
+    }
+  }
+}
