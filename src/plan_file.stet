@@ -1,0 +1,128 @@
+// Reads a plan from JSON, and checks it.
+import json { Json }
+import time
+import unicode
+import ./plan {
+  Aftershock, Attempts, CutoffFault, Elapsed, Function, Machines, Plan, System, SystemId,
+}
+
+pub data InvalidPlan { message: Text }
+
+type Name = Text where is_name(it), "must be a name with no control characters"
+
+fn is_name(text: Str) -> Bool {
+  not unicode.trim(text).is_empty() and not text.char_list().any(c => c.is_unsafe_to_print())
+}
+
+data Span { length: Elapsed }
+
+Span is Shown {
+  fn text(self) -> Text { time.format_duration(@length) }
+}
+
+Span is FromText {
+  misfit = "must be a length of time, such as 90s, 15m or 1h30m"
+
+  fn read(text: Str) -> Span? {
+    Span { length: try Elapsed.of(try time.parse_duration(text)) }
+  }
+}
+
+data PlanFile is Json {
+  machines: Machines,
+  cutoff_attempts: Attempts = 3,
+  systems: List<SystemEntry>,
+  functions: List<FunctionEntry>,
+  aftershocks: List<AftershockEntry> = [],
+}
+
+data SystemEntry {
+  name: Name,
+  machines: Machines,
+  startup: Span,
+  cutoff: Span,
+  copy_age: Span,
+  cutoff_faults: List<CutoffFault> = [],
+}
+
+data FunctionEntry { name: Name, needs: List<Name>, deadline: Span }
+data AftershockEntry { at: Span, machines_lost: Machines }
+
+pub fn parse(source: [u8]) -> Plan {
+  file = json.decode_strict<PlanFile>(source) catch e { fail InvalidPlan { message: "{e}" } }
+  check_unique("systems", file.systems.map(entry => entry.name))
+  check_unique("functions", file.functions.map(entry => entry.name))
+
+  var ids = Map<Text, SystemId>()
+  for id, entry in file.systems { ids[unicode.name_key(entry.name)] = id }
+
+  plan = Plan {
+    machines: file.machines,
+    cutoff_attempts: file.cutoff_attempts,
+    systems: file.systems.map(entry => entry.system()),
+    functions: file.functions.map(entry => entry.function(ids)),
+    aftershocks: file.aftershocks.map(entry => Aftershock {
+      at: entry.at.length,
+      machines_lost: entry.machines_lost,
+    }),
+  }
+
+  check_totals(plan)
+  plan
+}
+
+fn check_unique(kind: Str, names: [Name]) {
+  var seen = Set<Text>()
+  for name in names {
+    if not seen.add(unicode.name_key(name)) {
+      fail InvalidPlan { message: "two {kind} are named \"{name}\"" }
+    }
+  }
+}
+
+fn SystemEntry.system(self) -> System {
+  System {
+    name: @name,
+    machines: @machines,
+    startup_time: @startup.length,
+    copy_age: @copy_age.length,
+    cutoff_time: @cutoff.length,
+    cutoff_faults: @cutoff_faults,
+  }
+}
+
+fn FunctionEntry.function(self, ids: Map<Text, SystemId>) -> Function {
+  if @needs.is_empty() {
+    fail InvalidPlan { message: "\"{@name}\" must need at least one system" }
+  }
+
+  var needs = Set<SystemId>()
+  for need in @needs {
+    id = ids.get(unicode.name_key(need)) else fail InvalidPlan {
+      message: "\"{@name}\" needs \"{need}\", which isn't among the systems",
+    }
+
+    needs.add(id)
+  }
+
+  Function { name: @name, needs, deadline: @deadline.length }
+}
+
+// Sums of Durations stop at this length without a word, which would make the account's times wrong.
+const longest_duration = 1us * (1 << 60)
+
+// Refuses a plan whose machines or times are too large for the drill to add up.
+fn check_totals(plan: Plan) {
+  if plan.systems.sum(system => i128(system.machines)) > Int.max_value() {
+    fail InvalidPlan { message: "the systems take more machines than can be counted" }
+  }
+
+  last_aftershock = plan.aftershocks.map(shock => shock.at).max() else 0s
+  last_cutoff =
+    plan.systems.map(system => system.cutoff_time * (system.cutoff_faults.size + 1)).max() else 0s
+  slowest_startup = plan.systems.map(system => system.startup_time).max() else 0s
+  oldest_copy = plan.systems.map(system => system.copy_age).max() else 0s
+  if oldest_copy + max(last_aftershock, last_cutoff) + slowest_startup >= longest_duration {
+    fail InvalidPlan { message: "the times add up to more than the clock's 36,000 years" }
+  }
+}

@@ -1,0 +1,64 @@
+const example = `{"machines": 4,`
+  + `"systems": [`
+  + `{"name": "ledger", "machines": 3, "startup": "1h30m", "cutoff": "2m", "copy_age": "45s"},`
+  + `{"name": "cards", "machines": 1, "startup": "5m", "cutoff": "1m", "copy_age": "1d",`
+  + `"cutoff_faults": ["no_answer"]}],`
+  + `"functions": [`
+  + `{"name": "Cash", "needs": ["cards", "Ledger", "cards"], "deadline": "2h"},`
+  + `{"name": "Loans", "needs": ["ledger"], "deadline": "8h"}],`
+  + `"aftershocks": [{"at": "3h", "machines_lost": 2}]}`
+
+// Returns the message for the example with one change.
+fn refusal(before: Str, after: Str) -> Text {
+  _ = parse(example.replace(before, after)) catch e { return e.message }
+  "accepted"
+}
+
+test "a plan is read with its names resolved" {
+  expect parse(example) == Plan {
+    machines: 4,
+    cutoff_attempts: 3,
+    systems: [
+      System { name: "ledger", machines: 3, startup_time: 90m, copy_age: 45s, cutoff_time: 2m },
+      System {
+        name: "cards",
+        machines: 1,
+        startup_time: 5m,
+        copy_age: 24h,
+        cutoff_time: 1m,
+        cutoff_faults: [:no_answer],
+      },
+    ],
+    functions: [
+      Function { name: "Cash", needs: Set.of([0, 1]), deadline: 2h },
+      Function { name: "Loans", needs: Set.of([0]), deadline: 8h },
+    ],
+    aftershocks: [Aftershock { at: 3h, machines_lost: 2 }],
+  }
+}
+
+test "a mistake in the names is refused" {
+  expect refusal(`"name": "cards"`, `"name": "LEDGER"`) == `two systems are named "LEDGER"`
+  expect refusal("Loans", "Cash") == `two functions are named "Cash"`
+  expect refusal(`["ledger"]`, `["vault"]`)
+    == `"Loans" needs "vault", which isn't among the systems`
+  expect refusal(`["ledger"]`, "[]") == `"Loans" must need at least one system`
+  expect refusal("Loans", each(" ", `a\nb`, `\u001b[2J`))
+    == `"functions[1].name": must be a name with no control characters`
+}
+
+test "a value that's out of range is refused" {
+  expect refusal(": 4", ": -4") == `"machines": can't be negative`
+  expect refusal(": 4", `: 4, "cutoff_attempts": 0`) == `"cutoff_attempts": must be at least 1`
+  expect refusal("3h", each("-3h", "soon", "3", "99999y"))
+    == `"aftershocks[0].at": must be a length of time, such as 90s, 15m or 1h30m`
+  expect refusal(": 3", ": {Int.max_value()}")
+    == "the systems take more machines than can be counted"
+  expect parse(example.replace("3h", "20000y").replace("1d", "20000y")) fails InvalidPlan {
+    message: "the times add up to more than the clock's 36,000 years",
+  }
+}
+
+test "a misspelled field isn't ignored" {
+  expect refusal("aftershocks", "aftershock").contains("aftershock")
+}
