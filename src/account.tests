@@ -1,0 +1,40 @@
+import ./plan { Aftershock }
+import ./samples { simple_plan }
+
+expect [0s, 1500ms, 10m, 70s, 2h, 100m, 1h + 5s].map(length => span(length))
+  == ["0s", "1.5s", "10m", "1m10s", "2h", "1h40m", "1h0m5s"]
+
+test "the account has each return, each reason and each cutoff" {
+  var plan = simple_plan(4, [3, 1, 0, 0], [[0], [1], [2], [3]])
+  plan.systems[1].copy_age = 15m
+  plan.systems[2].cutoff_faults = [:no_answer, :no_answer]
+  plan.aftershocks = [30m, 2h].map(at => Aftershock { at, machines_lost: 1 })
+  expect write(drill.run(plan)) == """
+    Functions: 1 on time, 1 late, 2 down
+    Machines: 4 at first, 2 left, 1 in use
+    Times are counted from the earthquake.
+
+    Functions
+    ---------
+    #  Function  Result      Deadline  Data lost  Returned  Data age  Given up
+    1  f0        down        1h        0s         10m       10m       2h
+    2  f1        1h10m late  1h        15m        10m       25m       30m
+                                                  2h10m     2h25m
+    3  f2        down        1h        -          never     -
+    4  f3        on time     1h        0s         10m       10m
+
+    Why functions stayed down
+    -------------------------
+    f0: no room (it needs 3 machines, with 2 left after higher functions)
+    f2: no cutoff was confirmed for s2, which may still be writing at the main site
+
+    Systems
+    -------
+    System  Machines  Failed cutoffs  Original cut off  Writes opened  Now
+    s0      3         0               5m                10m            off
+    s1      1         0               5m                10m            up
+    s2      0         2               NOT CONFIRMED     never          off
+    s3      0         0               5m                10m            up
+
+    """
+}
