@@ -1,14 +1,16 @@
-// drill PLAN
+// drill [--timeline] PLAN
 import cli
 import io
 import system
 import ./account
 import ./drill
 import ./plan_file
+import ./timeline
 
 // Rehearses losing the main computer center, and prints an account of the recovery.
 data Options {
   plan: cli.FileOrDash,  // the plan, in JSON, or - for standard input
+  timeline: Bool,        // also list every event, in order
 }
 
 Options is cli.Cli { plan as "PLAN" }
@@ -26,7 +28,8 @@ fn main() -> u8 {
   plan = plan_file.parse(source) catch e { return report_error(2, "invalid plan: {e.message}") }
   outcome = drill.run(plan) catch e { return report_error(1, "the drill didn't finish: {e}") }
 
-  text = account.write(outcome)
+  var text = account.write(outcome)
+  if options.timeline { text += timeline.write(outcome) }
   io.write_stdout(text) catch e { return report_error(1, "the account is incomplete: {e}") }
   0
 }

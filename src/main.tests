@@ -18,6 +18,13 @@ test "a plan is read from a file or from standard input" with scenarios {
   })
 }
 
+test "--timeline adds the events after the account" with scenarios {
+  with_tool(() => {
+    added = run_command("--timeline bank.json").stdout.strip_prefix(run_command("bank.json").stdout)
+    expect added is some(text) and text.contains("2h  AFTERSHOCK: 3 machines lost, 21 left\n")
+  })
+}
+
 test "a plan that's missing or invalid is refused" with scenarios {
   with_tool(() => {
     expect run_command("x")

@@ -1,0 +1,32 @@
+import ./plan { Aftershock }
+import ./samples { simple_plan }
+
+test "the timeline tells every kind of event" {
+  var plan = simple_plan(2, [2, 1], [[0], [1]])
+  plan.systems[0].startup_time = 7m
+  plan.systems[0].cutoff_faults = [:no_answer, :still_writable]
+  plan.aftershocks = [Aftershock { at: 1h, machines_lost: 5 }]
+  expect write(drill.run(plan)) == """
+
+    Timeline
+    --------
+     0s  f1: given up, no room (it needs 1 machine, with 0 left after higher functions)
+     0s  f0: chosen for recovery
+     0s    s0: replacement starting
+     5m    s0: cutoff attempt 1 got no answer
+     5m    s1: original refused a test write, cutoff confirmed
+     7m    s0: replacement ready, read-only until the cutoff is confirmed
+    10m    s0: cutoff attempt 2 left the original writable
+    10m    s0: cutoff given up, original may still be writing
+    10m  f0: given up, as it needs a system that couldn't be cut off
+    10m    s0: replacement stopped
+    10m  f1: chosen for recovery
+    10m    s1: replacement starting
+    20m    s1: replacement accepts writes
+    20m  f1: BACK IN SERVICE
+     1h  AFTERSHOCK: 2 machines lost, 0 left
+     1h  f1: given up, no room (it needs 1 machine, with 0 left after higher functions)
+     1h    s1: replacement stopped
+
+    """
+}
