@@ -56,8 +56,15 @@ pub spec fn is_needed(plan: Plan, status: Status, id: Int) -> Bool {
   is_needed_above(plan, status.decisions, plan.functions.size, id)
 }
 
+pub spec fn machines_taken(news: News) -> Int {
+  if news is :aftershock(lost) { lost } else { 0 }
+}
+
 // The site just after the earthquake, with the first replacements starting.
 pub fn Standby.new(take plan: Plan) -> Standby {
+  claim identical(result.plan, old plan) and result.status.machines == result.plan.machines
+  claim every original in result.status.originals { original is :unconfirmed }
+
   originals = List.filled(plan.systems.size, Original.unconfirmed)
   chosen = choose(plan, plan.machines, originals.map(original => original is :given_up))
   replacements =
@@ -70,6 +77,9 @@ pub fn Standby.new(take plan: Plan) -> Standby {
 // given up, nor a replacement opened, on the strength of half of it.
 pub fn Standby.hear(edit self, now: Duration, news: [News]) {
   claim identical(@plan, old @plan)
+
+  // The site loses just the machines that aftershocks take.
+  claim @status.machines == max(old @status.machines - news.sum(item => machines_taken(item)), 0)
 
   // Only news of that very system settles its cutoff.
   claim every id, original in @status.originals {
