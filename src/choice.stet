@@ -92,7 +92,6 @@ pub fn choose(plan: Plan, machines: Machines, is_blocked: [Bool]) -> Choice {
     spec earlier = decisions
     ids = function.needs.keys()
     needed = extra_machines(plan.systems, is_needed, ids)
-    proof load_with_adds_the_extra(plan, decisions, is_needed, rank)
     if ids.any(id => is_blocked[id]) {
       decisions.push(:blocked)
     } else if needed > free {
@@ -103,10 +102,9 @@ pub fn choose(plan: Plan, machines: Machines, is_blocked: [Bool]) -> Choice {
       free -= needed
     }
 
+    // This decision takes no room from any function above it.
     prove every higher in 0..=rank {
       load_with(plan, decisions, higher) == load_with(plan, earlier, higher)
-    } by {
-      lower_decisions_take_no_room(plan, earlier, decisions, higher)
     }
   }
 
@@ -124,8 +122,6 @@ fn extra_machines(systems: [System], is_marked: [Bool], ids: [SystemId]) -> Int 
 
   var extra = 0
   for at, id in ids {
-    invariant extra == load_after_marking(systems, is_marked, ids[..at]) - load(systems, is_marked)
-
     proof one_more_id(systems, is_marked, ids, at)
     if not is_marked[id] { extra += systems[id].machines }
   }

@@ -1,4 +1,4 @@
-// Lemmas that tie `choose`'s running total to the sums in its claims.
+// What ties the machines that a function adds to the sums in `choose`'s claims.
 part of choice
 
 spec fn load_after_marking(systems: [System], is_marked: [Bool], ids: [SystemId]) -> Int {
@@ -9,26 +9,6 @@ spec fn load_after_marking(systems: [System], is_marked: [Bool], ids: [SystemId]
       0
     }
   })
-}
-
-proof fn load_with_adds_the_extra(plan: Plan, decisions: [Decision], is_marked: [Bool], rank: Int) {
-  require 0 <= rank < plan.functions.size, is_marked.size == plan.systems.size
-  require every id in 0..is_marked.size {
-    is_marked[id] == is_needed_above(plan, decisions, rank, id)
-  }
-
-  claim load_with(plan, decisions, rank)
-    == load_after_marking(plan.systems, is_marked, plan.functions[rank].needs.keys())
-}
-
-proof fn lower_decisions_take_no_room(
-  plan: Plan,
-  earlier: [Decision],
-  later: [Decision],
-  rank: Int,
-) {
-  require earlier.is_prefix_of(later), rank <= earlier.size
-  claim load_with(plan, later, rank) == load_with(plan, earlier, rank)
 }
 
 proof fn one_more_id(systems: [System], is_marked: [Bool], ids: [SystemId], at: Int) {
