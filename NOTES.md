@@ -20,3 +20,19 @@
 5. The account calls a function back only while every system that it needs accepts writes, and gives
    a true reason for each that stayed down.
 6. The same plan always gives the same account, in whatever order the concurrent work happens to run.
+
+## Other rules
+- Every original's cutoff begins at the earthquake, even if no retained function needs the system.
+  A failed attempt is followed at once by the next.
+- A replacement starts while its cutoff is under way. It takes its machines from the start, and
+  frees them at once when it's stopped.
+- The functions are chosen again after each aftershock and each cutoff that's given up. So one that
+  was left out can be brought in later, even at the cost of a lesser one that's already in service.
+- A stopped replacement needs its whole startup time again. The age of its data is still counted
+  from the copy made before the earthquake.
+- Within one instant, aftershocks and cutoffs count before startups that finish.
+- A function is judged by its last return, and is on time if that's at or before its deadline. If it
+  returned and was then given up for good, it's down.
+- A deadline never affects the choice: a function that will be late is still recovered.
+- Names are matched regardless of case. A function has to need at least one system.
+- A plan is refused if it has an unknown field, or totals too large to count.
