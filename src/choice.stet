@@ -27,6 +27,15 @@ pub spec fn needs(plan: Plan, rank: Int, id: Int) -> Bool {
   0 <= rank < plan.functions.size and any need in plan.functions[rank].needs.keys() { need == id }
 }
 
+// The machines that the retained functions above `rank` take. A system that they share counts once.
+pub spec fn load_above(plan: Plan, decisions: [Decision], rank: Int) -> Int {
+  range_list(0, plan.systems.size).sum(id => if is_needed_above(plan, decisions, rank, id) {
+    plan.systems[id].machines
+  } else {
+    0
+  })
+}
+
 // The machines that a function would take together with the retained ones above it. A system that
 // they share counts once, and no lower function counts at all.
 pub spec fn load_with(plan: Plan, decisions: [Decision], rank: Int) -> Int {
@@ -45,7 +54,8 @@ pub spec fn load(systems: [System], is_marked: [Bool]) -> Int {
     .sum(id => if id < is_marked.size and is_marked[id] { systems[id].machines } else { 0 })
 }
 
-// Whether the decision for one function is the one that its priority entitles it to.
+// Whether the decision for one function is the one that its priority entitles it to, and has the
+// true reason.
 pub spec fn is_fair(
   plan: Plan,
   machines: Int,
@@ -54,13 +64,17 @@ pub spec fn is_fair(
   rank: Int,
 ) -> Bool {
   needs_blocked = any id in 0..is_blocked.size { is_blocked[id] and needs(plan, rank, id) }
-  excess = load_with(plan, decisions, rank) - machines
+  above = load_above(plan, decisions, rank)
+  together = load_with(plan, decisions, rank)
   decision = decisions.get(rank) else return false
   match decision {
     :blocked => needs_blocked
-    :retained => not needs_blocked and excess <= 0
-    :no_room(shortage) =>
-      not needs_blocked and excess > 0 and excess == shortage.needed - shortage.free
+    :retained => not needs_blocked and together <= machines
+    :no_room(shortage) => not needs_blocked
+      and together > machines
+      and shortage.needed == together - above
+      and shortage.free == machines - above
+      and shortage.free >= 0
   }
 }
 
@@ -105,6 +119,7 @@ pub fn choose(plan: Plan, machines: Machines, is_blocked: [Bool]) -> Choice {
     // This decision takes no room from any function above it.
     prove every higher in 0..=rank {
       load_with(plan, decisions, higher) == load_with(plan, earlier, higher)
+        and load_above(plan, decisions, higher) == load_above(plan, earlier, higher)
     }
   }
 
