@@ -32,6 +32,11 @@ pub type Standby { pub readonly plan: Plan, pub readonly status: Status }
     if replacement is :writable { @status.originals[id] is :cut_off }
   }
 
+  // A replacement that's ready waits for nothing but that confirmation.
+  claim every id, replacement in @status.replacements {
+    if replacement is :read_only { @status.originals[id] is not :cut_off }
+  }
+
   // A system is off just when no retained function needs it.
   claim every id, replacement in @status.replacements {
     (replacement is not :off) == is_needed(@plan, @status, id)
@@ -60,10 +65,30 @@ pub spec fn machines_taken(news: News) -> Int {
   if news is :aftershock(lost) { lost } else { 0 }
 }
 
+pub spec fn is_ready(replacement: Replacement) -> Bool { replacement is :read_only | :writable }
+
+pub spec fn confirms(news: [News], id: Int) -> Bool {
+  any item in news { item is :cutoff_confirmed(named) and named == id }
+}
+
+pub spec fn gives_up(news: [News], id: Int) -> Bool {
+  any item in news { item is :cutoff_given_up(named) and named == id }
+}
+
+// Whether the news has the end of the startup that began at `since`.
+pub spec fn finishes(news: [News], id: Int, since: Duration) -> Bool {
+  any item in news {
+    item is :started(named, began) and named == id and began == since
+  }
+}
+
 // The site just after the earthquake, with the first replacements starting.
 pub fn Standby.new(take plan: Plan) -> Standby {
   claim identical(result.plan, old plan) and result.status.machines == result.plan.machines
   claim every original in result.status.originals { original is :unconfirmed }
+  claim every replacement in result.status.replacements {
+    replacement is :off or replacement == :starting(0s)
+  }
 
   originals = List.filled(plan.systems.size, Original.unconfirmed)
   chosen = choose(plan, plan.machines, originals.map(original => original is :given_up))
@@ -81,13 +106,16 @@ pub fn Standby.hear(edit self, now: Duration, news: [News]) {
   // The site loses just the machines that aftershocks take.
   claim @status.machines == max(old @status.machines - news.sum(item => machines_taken(item)), 0)
 
-  // Only news of that very system settles its cutoff.
+  // A cutoff is confirmed just when news of that very system says so, and then it stays confirmed.
   claim every id, original in @status.originals {
-    original == (old @status.originals)[id]
-      or (original is :cut_off
-        and any item in news { item is :cutoff_confirmed(named) and named == id })
-      or (original is :given_up
-        and any item in news { item is :cutoff_given_up(named) and named == id })
+    (original is :cut_off) == ((old @status.originals)[id] is :cut_off or confirms(news, id))
+  }
+
+  // Any other is given up just when news of that very system says so.
+  claim every id, original in @status.originals {
+    if original is not :cut_off {
+      (original is :given_up) == ((old @status.originals)[id] is :given_up or gives_up(news, id))
+    }
   }
 
   // A shared system stays up while any retained function needs it.
@@ -97,7 +125,31 @@ pub fn Standby.hear(edit self, now: Duration, news: [News]) {
     }
   }
 
-  for item in news { @status.record(item) }
+  // A system that's needed is never started afresh, and is ready just when its startup has
+  // finished.
+  claim every id, replacement in @status.replacements {
+    if is_needed(@plan, @status, id) {
+      match (old @status.replacements)[id] {
+        :off => replacement == :starting(now)
+        :starting(since) => if finishes(news, id, since) {
+          is_ready(replacement)
+        } else {
+          replacement == :starting(since)
+        }
+        :read_only | :writable => is_ready(replacement)
+      }
+    }
+  }
+
+  for at, item in news {
+    // Without this, the proof about startups takes a long search.
+    invariant every id, replacement in old @status.replacements {
+      is_finished = replacement is :starting(since) and finishes(news[..at], id, since)
+      @status.replacements.get(id) == if is_finished { :read_only } else { replacement }
+    }
+
+    @status.record(item)
+  }
 
   chosen = choose(@plan, @status.machines, @status.originals.map(original => original is :given_up))
   @status.replacements = List.filled_by(@plan.systems.size, id => {

@@ -48,3 +48,17 @@ test "two aftershocks at one instant act as one" {
   site.hear(1m, [:aftershock(1), :aftershock(1)])
   expect site.status.replacements == [:off, :starting(0s)]
 }
+
+test "a shared system that isn't open yet carries on when the lesser function is given up" {
+  var site = Standby(simple_plan(3, [1, 1, 1], [[0, 1], [0, 1, 2]]))
+  site.hear(1m, [:started(1, 0s)])
+  site.hear(2m, [:aftershock(1)])
+  expect site.status.decisions is [:retained, :no_room(_)]
+  expect site.status.replacements == [:starting(0s), :read_only, :off]
+}
+
+test "a cutoff that's confirmed can't be given up" {
+  var site = running_site()
+  site.hear(20m, [:cutoff_given_up(0)])
+  expect site.status == running_site().status
+}
