@@ -2,6 +2,7 @@
 // owns the standby site and acts on their news.
 import queue
 import tasks
+import ./cutoff { Confirmation }
 import ./drill_clock { DrillClock, Timekeeper }
 import ./journal { Event, Journal }
 import ./main_site { MainSite, SimulatedMainSite }
@@ -13,6 +14,18 @@ import ./workers { Inbox, Job, Tray }
 pub data Outcome { events: List<Event>, site: Standby }
 
 pub fn run(plan: Plan) -> Outcome {
+  claim if succeeds { identical(result.site.plan, plan) }
+
+  // No cutoff is confirmed unless the plan's faults for it ran out within the plan's attempts.
+  claim before Confirmation.new(confirmed) {
+    any SimulatedMainSite.cut_off(site, id, attempt) returned :write_refused {
+      id == confirmed
+        and site.systems == plan.systems
+        and site.systems.get(id) is some(system)
+        and system.cutoff_faults.size < attempt <= plan.cutoff_attempts
+    }
+  }
+
   with DrillClock = Timekeeper(), Inbox = Tray {} {
     with MainSite = SimulatedMainSite { systems: plan.systems } {
       // A job that had to wait for another to end would stop the clock, and so wait forever.

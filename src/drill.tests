@@ -1,6 +1,6 @@
 import ./journal { Change }
 import ./plan { Aftershock, SystemId }
-import ./samples { Sketch, simple_plan }
+import ./samples { Sketch, confirmation, simple_plan }
 
 fn Outcome.times(self, change: Change) -> List<Duration> {
   @events.filter(event => event.change == change).map(event => event.at)
@@ -114,7 +114,9 @@ test "each minute of a drill matches the model" (sketch: Sketch) {
 test "the journal has each cutoff before its replacement's first write" (sketch: Sketch) {
   changes = run(sketch.plan()).events.map(event => event.change)
   for at, change in changes {
-    if change is :replacement(id, :writable) { expect changes[..at].has(:original(id, :cut_off)) }
+    if change is :replacement(id, :writable) {
+      expect changes[..at].has(:original(id, :cut_off(confirmation(id))))
+    }
   }
 }
 

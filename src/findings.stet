@@ -68,7 +68,7 @@ pub fn of_systems(outcome: Outcome) -> List<SystemFinding> {
   for event in outcome.events {
     match event.change {
       :cutoff_failed(id, _, _) => findings[id].failed_attempts += 1
-      :original(id, :cut_off) => findings[id].cut_off_at = event.at
+      :original(id, :cut_off(_)) => findings[id].cut_off_at = event.at
       :replacement(id, :writable) if findings[id].first_writable_at is none =>
         findings[id].first_writable_at = event.at
       else => {}

@@ -25,7 +25,7 @@ pub fn service(site: Standby, rank: Size) -> Service {
 
   // No old copy can write to a function that's back.
   claim if result is :in_service {
-    every id in site.plan.functions[rank].needs { site.status.originals[id] is :cut_off }
+    every id in site.plan.functions[rank].needs { site.status.originals[id] is :cut_off(_) }
   }
 
   match site.status.decisions[rank] {

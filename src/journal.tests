@@ -1,10 +1,10 @@
-import ./samples { simple_plan }
+import ./samples { confirmation, simple_plan }
 
 test "each change is noted once, after its cause" {
   var site = Standby(simple_plan(3, [3, 1], [[0], [1]])), journal = Journal(site.plan)
   journal.note(0s, [], site)
   rounds: List<List<News>> = [
-    [:started(0, 0s), :cutoff_confirmed(0)],
+    [:started(0, 0s), :cutoff_confirmed(confirmation(0))],
     [:aftershock(1)],
     [:aftershock(1)],
   ]
@@ -18,7 +18,7 @@ test "each change is noted once, after its cause" {
     (0s, :function(1, :no_room(Shortage { needed: 1, free: 0 }))),
     (0s, :function(0, :recovering)),
     (0s, :replacement(0, :starting(0s))),
-    (10m, :original(0, :cut_off)),
+    (10m, :original(0, :cut_off(confirmation(0)))),
     (10m, :replacement(0, :writable)),
     (10m, :function(0, :in_service)),
     (20m, :aftershock(1, 2)),

@@ -3,9 +3,24 @@ import cli
 import io
 import system
 import ./account
+import ./cutoff
 import ./drill
+import ./main_site
 import ./plan_file
 import ./timeline
+import ./workers
+
+// Evidence of a cutoff is made only after the simulated original has refused a write.
+claim before cutoff.Confirmation.new(system_id) {
+  main_site.SimulatedMainSite.cut_off(id: system_id) returned :write_refused
+}
+
+// Nor is a cutoff reported any sooner, whoever reports it.
+claim before workers.Tray.post(_, item) {
+  if item is :cutoff_confirmed(confirmation) {
+    main_site.SimulatedMainSite.cut_off(id: confirmation.system) returned :write_refused
+  }
+}
 
 // Rehearses losing the main computer center, and prints an account of the recovery.
 data Options {

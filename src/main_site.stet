@@ -14,6 +14,10 @@ pub data SimulatedMainSite { systems: List<System> }
 
 pub SimulatedMainSite is MainSite {
   fn cut_off(self, id: SystemId, attempt: Attempts) -> MainSite.cut_off {
+    // An original refuses writes just when the faults that the plan gives it have run out.
+    claim result is :canceled
+      or (result is :write_refused) == (attempt > @systems[id].cutoff_faults.size)
+
     system = @systems[id]
     drill_clock.sleep(system.cutoff_time) catch _ { return :canceled }
     if system.cutoff_faults.get(attempt - 1) is some(fault) {

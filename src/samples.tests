@@ -1,5 +1,7 @@
 // Small plans for tests, written by hand or generated.
-import ./plan { Aftershock, CutoffFault, Function, Machines, Plan, System, SystemId }
+import ./cutoff { Confirmation }
+import ./main_site { MainSite }
+import ./plan { Aftershock, Attempts, CutoffFault, Function, Machines, Plan, System, SystemId }
 
 // Systems s0, s1… of these sizes, and functions f0, f1… with these needs. A cutoff takes 5 minutes,
 // a startup takes 10, and each deadline is an hour.
@@ -21,6 +23,22 @@ pub fn simple_plan(machines: Machines, sizes: [Machines], needs: [List<SystemId>
     }),
     aftershocks: [],
   }
+}
+
+type RefusingSite {}
+
+RefusingSite is MainSite {
+  fn cut_off(self, _id: SystemId, _attempt: Attempts) -> MainSite.cut_off { :write_refused }
+}
+
+// Even a test can only get a Confirmation by having a write refused.
+pub fn confirmation(id: SystemId) -> Confirmation {
+  answer = with MainSite = RefusingSite {} {
+    cutoff.attempt(id, 1) catch _ { panic("canceled") }
+  }
+
+  :confirmed(evidence) = answer else panic("a refused write confirms the cutoff")
+  evidence
 }
 
 // The ranges are narrow, so that systems are often shared and things often happen at one instant.

@@ -1,14 +1,15 @@
 // The state of the standby site, and how news changes it. The safety rules are claims on its type.
 import ./choice { Decision, choose, is_fair, is_needed_above, load }
+import ./cutoff { Confirmation }
 import ./plan { CutoffFault, Machines, Plan, SystemId }
 
 // What the standby site knows of a system's old copy. Unless it's `cut_off`, it may be writing.
-pub type Original = unconfirmed | cut_off | given_up
+pub type Original = unconfirmed | cut_off(Confirmation) | given_up
 
 pub type Replacement = off | starting(since: Duration) | read_only | writable
 
 pub type News =
-  | cutoff_confirmed(SystemId)
+  | cutoff_confirmed(Confirmation)
   | cutoff_failed(SystemId, attempt: Int, CutoffFault)
   | cutoff_given_up(SystemId)
   | started(SystemId, since: Duration)
@@ -29,12 +30,17 @@ pub type Standby { pub readonly plan: Plan, pub readonly status: Status }
 
   // A replacement never accepts writes until the original is confirmed cut off.
   claim every id, replacement in @status.replacements {
-    if replacement is :writable { @status.originals[id] is :cut_off }
+    if replacement is :writable { @status.originals[id] is :cut_off(_) }
+  }
+
+  // The evidence for each cutoff comes from that very original.
+  claim every id, original in @status.originals {
+    if original is :cut_off(confirmation) { confirmation.system == id }
   }
 
   // A replacement that's ready waits for nothing but that confirmation.
   claim every id, replacement in @status.replacements {
-    if replacement is :read_only { @status.originals[id] is not :cut_off }
+    if replacement is :read_only { @status.originals[id] is not :cut_off(_) }
   }
 
   // A system is off just when no retained function needs it.
@@ -68,7 +74,9 @@ pub spec fn machines_taken(news: News) -> Int {
 pub spec fn is_ready(replacement: Replacement) -> Bool { replacement is :read_only | :writable }
 
 pub spec fn confirms(news: [News], id: Int) -> Bool {
-  any item in news { item is :cutoff_confirmed(named) and named == id }
+  any item in news {
+    item is :cutoff_confirmed(confirmation) and confirmation.system == id
+  }
 }
 
 pub spec fn gives_up(news: [News], id: Int) -> Bool {
@@ -108,12 +116,12 @@ pub fn Standby.hear(edit self, now: Duration, news: [News]) {
 
   // A cutoff is confirmed just when news of that very system says so, and then it stays confirmed.
   claim every id, original in @status.originals {
-    (original is :cut_off) == ((old @status.originals)[id] is :cut_off or confirms(news, id))
+    (original is :cut_off(_)) == ((old @status.originals)[id] is :cut_off(_) or confirms(news, id))
   }
 
   // Any other is given up just when news of that very system says so.
   claim every id, original in @status.originals {
-    if original is not :cut_off {
+    if original is not :cut_off(_) {
       (original is :given_up) == ((old @status.originals)[id] is :given_up or gives_up(news, id))
     }
   }
@@ -161,7 +169,7 @@ pub fn Standby.hear(edit self, now: Duration, news: [News]) {
 
 fn Status.record(edit self, news: News) {
   match news {
-    :cutoff_confirmed(id) => @originals[id] = :cut_off
+    :cutoff_confirmed(confirmation) => @originals[confirmation.system] = :cut_off(confirmation)
     :cutoff_failed(_, _, _) => {}
     :cutoff_given_up(id) => if @originals[id] is :unconfirmed { @originals[id] = :given_up }
     // A startup that was stopped meanwhile counts for nothing, even if another has begun.
@@ -178,8 +186,8 @@ table next_state(
   original: Original,
   now: Duration,
 ) -> Replacement {
-  _          | false | _        | _ => :off
-  :off       | true  | _        | _ => :starting(now)
-  :read_only | true  | :cut_off | _ => :writable
-  _          | true  | _        | _ => replacement
+  _          | false | _           | _ => :off
+  :off       | true  | _           | _ => :starting(now)
+  :read_only | true  | :cut_off(_) | _ => :writable
+  _          | true  | _           | _ => replacement
 }

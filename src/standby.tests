@@ -1,17 +1,24 @@
-import ./samples { simple_plan }
+import ./samples { confirmation, simple_plan }
 
 // f0 and f1 share s0, and all three systems accept writes.
 fn running_site() -> Standby {
   var site = Standby(simple_plan(6, [2, 2, 2], [[0, 1], [0, 2]]))
-  for id in 0..3 { site.hear(10m, [:cutoff_confirmed(id), :started(id, 0s)]) }
+  for id in 0..3 {
+    site.hear(10m, [:cutoff_confirmed(confirmation(id)), :started(id, 0s)])
+  }
+
   site
 }
 
 test "a replacement is read-only until its own original is confirmed cut off" {
   var site = Standby(simple_plan(2, [1, 1], [[0, 1]]))
-  site.hear(10m, [:started(0, 0s), :cutoff_failed(0, 1, :no_answer), :cutoff_confirmed(1)])
+  site.hear(10m, [
+    :started(0, 0s),
+    :cutoff_failed(0, 1, :no_answer),
+    :cutoff_confirmed(confirmation(1)),
+  ])
   expect site.status.replacements == [:read_only, :starting(0s)]
-  site.hear(15m, [:cutoff_confirmed(0)])
+  site.hear(15m, [:cutoff_confirmed(confirmation(0))])
   expect site.status.replacements == [:writable, :starting(0s)]
 }
 

@@ -42,7 +42,7 @@ table fault_text(fault: CutoffFault) -> Str {
 
 table original_text(state: Original) -> Str {
   :unconfirmed => "cutoff under way"
-  :cut_off     => "original refused a test write, cutoff confirmed"
+  :cut_off(_)  => "original refused a test write, cutoff confirmed"
   :given_up    => "cutoff given up, original may still be writing"
 }
 

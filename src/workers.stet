@@ -1,7 +1,8 @@
 // The jobs that run side by side during a drill. Workers decide nothing: they only post news.
+import ./cutoff
 import ./drill_clock
 import ./main_site { MainSite }
-import ./plan { Aftershock, Attempts, CutoffFault, Plan, SystemId }
+import ./plan { Aftershock, Attempts, Plan, SystemId }
 import ./standby { News }
 
 pub type Job = cut_off(SystemId) | start_up(SystemId, since: Duration) | strike(Aftershock)
@@ -19,7 +20,8 @@ pub fn Tray.take_all(edit self) -> List<News> { replace(edit @news, []).sorted_b
 fn reading_order(news: News) -> (Int, Int) {
   match news {
     :aftershock(machines_lost) => (0, machines_lost)
-    :cutoff_confirmed(id) | :cutoff_failed(id, _, _) | :cutoff_given_up(id) => (1, id)
+    :cutoff_confirmed(confirmation) => (1, confirmation.system)
+    :cutoff_failed(id, _, _) | :cutoff_given_up(id) => (1, id)
     :started(id, _) => (2, id)
   }
 }
@@ -27,8 +29,8 @@ fn reading_order(news: News) -> (Int, Int) {
 pub fn work(plan: Plan, job: Job) {
   // A cutoff is confirmed only when that very original has refused a write.
   claim before Inbox.post(item) {
-    if item is :cutoff_confirmed(confirmed) {
-      last MainSite.cut_off(id: confirmed) returned :write_refused
+    if item is :cutoff_confirmed(confirmation) {
+      last MainSite.cut_off(id: confirmation.system) returned :write_refused
     }
   }
 
@@ -47,14 +49,10 @@ pub fn work(plan: Plan, job: Job) {
 
 fn cut_off(id: SystemId, attempts: Attempts) {
   for attempt in 1..=attempts {
-    fault: CutoffFault = match MainSite.cut_off(id, attempt) {
-      :write_refused => return Inbox.post(:cutoff_confirmed(id))
-      :unconfirmed(reason) => reason
-      :timed_out | :malformed => :no_answer
-      :canceled => fail NoAnswer {}
+    match cutoff.attempt(id, attempt) {
+      :confirmed(confirmation) => return Inbox.post(:cutoff_confirmed(confirmation))
+      :failed(fault) => Inbox.post(:cutoff_failed(id, attempt, fault))
     }
-
-    Inbox.post(:cutoff_failed(id, attempt, fault))
   }
 
   Inbox.post(:cutoff_given_up(id))

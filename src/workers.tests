@@ -1,5 +1,6 @@
 import sim
 import tasks
+import ./samples { confirmation }
 
 with Inbox = Tray {}
 
@@ -7,7 +8,8 @@ test "a cutoff is tried again until the original refuses a write" {
   MainSite.cut_off.answer_next(:unconfirmed(:still_writable))
   MainSite.cut_off.answer_next(:write_refused)
   cut_off(7, 3)
-  expect Inbox.take_all() == [:cutoff_failed(7, 1, :still_writable), :cutoff_confirmed(7)]
+  expect Inbox.take_all()
+    == [:cutoff_failed(7, 1, :still_writable), :cutoff_confirmed(confirmation(7))]
 }
 
 test "silence confirms nothing" {
@@ -32,7 +34,9 @@ test "whatever is lost, each cutoff ends once, and a confirmed original has real
 
   news = Inbox.take_all()
   for id in 0..3 {
-    expect news.count(item => item == :cutoff_confirmed(id) or item == :cutoff_given_up(id)) == 1
-    if news.has(:cutoff_confirmed(id)) { expect MainSite.stopped.has(id) }
+    expect news.count(
+      item => item == :cutoff_confirmed(confirmation(id)) or item == :cutoff_given_up(id)
+    ) == 1
+    if news.has(:cutoff_confirmed(confirmation(id))) { expect MainSite.stopped.has(id) }
   }
 }
