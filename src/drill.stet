@@ -4,14 +4,14 @@ import queue
 import tasks
 import ./cutoff { Confirmation }
 import ./drill_clock { DrillClock, Timekeeper }
-import ./journal { Event, Journal }
+import ./journal { Journal }
 import ./main_site { MainSite, SimulatedMainSite }
 import ./plan { Plan }
 import ./standby { News, Standby }
 import ./workers { Inbox, Job, Tray }
 
 // What happened, and how the site was left.
-pub data Outcome { events: List<Event>, site: Standby }
+pub data Outcome { journal: Journal, site: Standby }
 
 pub fn run(plan: Plan) -> Outcome {
   claim if succeeds { identical(result.site.plan, plan) }
@@ -58,7 +58,7 @@ fn coordinate(plan: Plan, start: fn(Job) fails NoAnswer) -> Outcome {
     site.hear(DrillClock.now(), news)
   }
 
-  Outcome { events: log.events, site }
+  Outcome { journal: log, site }
 }
 
 // Lets time pass until there's news. Returns none once every worker is done.

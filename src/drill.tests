@@ -3,7 +3,7 @@ import ./plan { Aftershock, SystemId }
 import ./samples { Sketch, confirmation, simple_plan }
 
 fn Outcome.times(self, change: Change) -> List<Duration> {
-  @events.filter(event => event.change == change).map(event => event.at)
+  @journal.events.filter(event => event.change == change).map(event => event.at)
 }
 
 test "cutoffs and startups all run at once" {
@@ -30,8 +30,8 @@ test "every order of tasks gives the same events" {
   var plan = simple_plan(6, [2, 2, 2, 1], [[0, 1], [0, 2], [3]])
   plan.systems[1].cutoff_faults = [:no_answer, :no_answer]
   plan.aftershocks = [0m, 10m, 10m, 20m].map(at => Aftershock { at, machines_lost: 1 })
-  expected = run(plan).events
-  expect simulate(only: [], () => run(plan)).events == expected
+  expected = run(plan).journal.events
+  expect simulate(only: [], () => run(plan)).journal.events == expected
 }
 
 test "a canceled drill fails, and gives no partial outcome" {
@@ -90,7 +90,7 @@ fn modeled(plan: Plan) -> List<Picture> {
 
 fn Outcome.picture(self, now: Duration) -> Picture {
   var picture = Picture {}
-  for event in @events.filter(event => event.at <= now) {
+  for event in @journal.events.filter(event => event.at <= now) {
     match event.change {
       :replacement(id, :writable) => _ = picture.systems.add(id)
       :replacement(id, _) => _ = picture.systems.swap_remove(id)
@@ -107,12 +107,12 @@ test "each minute of a drill matches the model" (sketch: Sketch) {
   outcome = run(sketch.plan())
   for minute, picture in modeled(sketch.plan()) { expect outcome.picture(1m * minute) == picture }
 
-  expect outcome.events.map(event => event.at).is_sorted()
+  expect outcome.journal.events.map(event => event.at).is_sorted()
   expect outcome.site.status.replacements.all(state => state is :off | :writable)
 }
 
 test "the journal has each cutoff before its replacement's first write" (sketch: Sketch) {
-  changes = run(sketch.plan()).events.map(event => event.change)
+  changes = run(sketch.plan()).journal.events.map(event => event.change)
   for at, change in changes {
     if change is :replacement(id, :writable) {
       expect changes[..at].has(:original(id, :cut_off(confirmation(id))))

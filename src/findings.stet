@@ -28,7 +28,7 @@ pub fn of_functions(outcome: Outcome) -> List<FunctionFinding> {
   )
 
   var spells = List.filled(plan.functions.size, List<Spell>())
-  for event in outcome.events {
+  for event in outcome.journal.events {
     :function(rank, service) = event.change else continue
     if service is :in_service {
       spells[rank].push(Spell { from: event.at, data_age: data_lost[rank] + event.at })
@@ -65,7 +65,7 @@ fn verdict(outcome: Outcome, rank: Int, spells: [Spell]) -> Verdict {
 
 pub fn of_systems(outcome: Outcome) -> List<SystemFinding> {
   var findings = List.filled(outcome.site.plan.systems.size, SystemFinding {})
-  for event in outcome.events {
+  for event in outcome.journal.events {
     match event.change {
       :cutoff_failed(id, _, _) => findings[id].failed_attempts += 1
       :original(id, :cut_off(_)) => findings[id].cut_off_at = event.at

@@ -38,18 +38,48 @@ pub fn service(site: Standby, rank: Size) -> Service {
   }
 }
 
+// Whether the event has evidence that this system's original refused a write.
+pub spec fn is_cutoff(event: Event, id: Int) -> Bool {
+  event.change is :original(named, :cut_off(confirmation))
+    and named == id
+    and confirmation.system == id
+}
+
+pub spec fn is_opening(event: Event, id: Int) -> Bool {
+  event.change is :replacement(named, :writable) and named == id
+}
+
 // The private fields hold what was last noted.
 pub type Journal {
   pub readonly events: List<Event>,
+  time: Duration,
   machines: Machines,
   originals: List<Original>,
   replacements: List<Replacement>,
   services: List<Service?>,
 }
+  // The events are in order of time.
+  claim every at, event in @events {
+    event.at <= @time and every earlier in 0..at { @events[earlier].at <= event.at }
+  }
+
+  // A replacement's writes never come before the evidence that its original was cut off.
+  claim every at, event in @events {
+    if event.change is :replacement(id, :writable) {
+      any earlier in 0..at { is_cutoff(@events[earlier], id) }
+    }
+  }
+
+  claim every id, original in @originals {
+    if original is :cut_off(_) {
+      any event in @events { is_cutoff(event, id) }
+    }
+  }
 
 pub fn Journal.new(plan: Plan) -> Journal {
   Journal {
     events: [],
+    time: 0s,
     machines: plan.machines,
     originals: List.filled(plan.systems.size, :unconfirmed),
     replacements: List.filled(plan.systems.size, :off),
@@ -60,52 +90,61 @@ pub fn Journal.new(plan: Plan) -> Journal {
 // Notes what has changed now that the site has heard this news. A cutoff is noted before the writes
 // that it allows, and a function is given up before its systems stop.
 pub fn Journal.note(edit self, now: Duration, news: [News], site: Standby) {
-  @note_news(now, news, site)
-  @note_functions(now, site, state => state is :blocked | :no_room(_))
-  @note_replacements(now, site, state => state is :off)
-  @note_functions(now, site, state => state is :recovering)
-  @note_replacements(now, site, state => state is not :off)
-  @note_functions(now, site, state => state is :in_service)
+  require @time <= now
+
+  @time = now
+  @note_news(news, site)
+  @note_functions(site, state => state is :blocked | :no_room(_))
+  @note_replacements(site, state => state is :off)
+  @note_functions(site, state => state is :recovering)
+  @note_replacements(site, state => state is not :off)
+  @note_functions(site, state => state is :in_service)
 }
 
-fn Journal.add(edit self, at: Duration, change: Change) { @events.push(Event { at, change }) }
+fn Journal.add(edit self, change: Change) {
+  proved require if change is :replacement(id, :writable) {
+    any event in @events { is_cutoff(event, id) }
+  }
 
-fn Journal.note_news(edit self, now: Duration, news: [News], site: Standby) {
+  @events.push(Event { at: @time, change })
+}
+
+fn Journal.note_news(edit self, news: [News], site: Standby) {
   if news.any(item => item is :aftershock(_)) {
-    @add(now, :aftershock(@machines - site.status.machines, site.status.machines))
+    @add(:aftershock(@machines - site.status.machines, site.status.machines))
     @machines = site.status.machines
   }
 
   for item in news {
-    if item is :cutoff_failed(id, attempt, fault) { @add(now, :cutoff_failed(id, attempt, fault)) }
+    if item is :cutoff_failed(id, attempt, fault) { @add(:cutoff_failed(id, attempt, fault)) }
   }
 
   for id, original in site.status.originals {
-    if replace(edit @originals[id], original) != original { @add(now, :original(id, original)) }
-  }
-}
-
-fn Journal.note_replacements(
-  edit self,
-  now: Duration,
-  site: Standby,
-  is_due: fn(Replacement) -> Bool,
-) {
-  for id, state in site.status.replacements {
-    if state != @replacements[id] and is_due(state) {
-      @replacements[id] = state
-      @add(now, :replacement(id, state))
+    if original != @originals[id] {
+      @add(:original(id, original))
+      @originals[id] = original
     }
   }
 }
 
-fn Journal.note_functions(edit self, now: Duration, site: Standby, is_due: fn(Service) -> Bool) {
+fn Journal.note_replacements(edit self, site: Standby, is_due: fn(Replacement) -> Bool) {
+  proved require every id, original in site.status.originals { @originals.get(id) == original }
+
+  for id, state in site.status.replacements {
+    if state != @replacements[id] and is_due(state) {
+      @replacements[id] = state
+      @add(:replacement(id, state))
+    }
+  }
+}
+
+fn Journal.note_functions(edit self, site: Standby, is_due: fn(Service) -> Bool) {
   for rank in 0..site.plan.functions.size {
     state = service(site, rank)
     is_still_short = state is :no_room(_) and @services[rank] is some(:no_room(_))
     if @services[rank] != state and not is_still_short and is_due(state) {
       @services[rank] = state
-      @add(now, :function(rank, state))
+      @add(:function(rank, state))
     }
   }
 }

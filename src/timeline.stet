@@ -8,7 +8,7 @@ import ./standby { Original, Replacement }
 
 pub fn write(outcome: Outcome) -> Text {
   var rows = List<List<Text>>()
-  for event in outcome.events {
+  for event in outcome.journal.events {
     rows.push([span(event.at), describe(outcome.site.plan, event.change)])
   }
 
