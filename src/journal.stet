@@ -45,8 +45,11 @@ pub spec fn is_cutoff(event: Event, id: Int) -> Bool {
     and confirmation.system == id
 }
 
-pub spec fn is_opening(event: Event, id: Int) -> Bool {
-  event.change is :replacement(named, :writable) and named == id
+// What the latest event about this function says.
+pub spec fn last_service(events: [Event], rank: Int) -> Service? {
+  latest = events.last() else return none
+  if latest.change is :function(named, state) and named == rank { return state }
+  last_service(events[..events.size - 1], rank)
 }
 
 // The private fields hold what was last noted.
@@ -70,11 +73,14 @@ pub type Journal {
     }
   }
 
+  // What's remembered has been noted.
   claim every id, original in @originals {
     if original is :cut_off(_) {
       any event in @events { is_cutoff(event, id) }
     }
   }
+
+  claim every rank, state in @services { state == last_service(@events, rank) }
 
 pub fn Journal.new(plan: Plan) -> Journal {
   Journal {
@@ -92,6 +98,22 @@ pub fn Journal.new(plan: Plan) -> Journal {
 pub fn Journal.note(edit self, now: Duration, news: [News], site: Standby) {
   require @time <= now
 
+  // The past isn't rewritten, and what's added is dated now.
+  claim (old @events).is_prefix_of(@events)
+  claim every at in (old @events).size..@events.size { @events[at].at == now }
+
+  // A function is noted as back only if it is.
+  claim every at in (old @events).size..@events.size {
+    if @events[at].change is :function(rank, :in_service) {
+      rank < site.plan.functions.size and service(site, rank) is :in_service
+    }
+  }
+
+  // No return and no loss of service goes unnoted.
+  claim every rank in 0..site.plan.functions.size {
+    (last_service(@events, rank) is some(:in_service)) == (service(site, rank) is :in_service)
+  }
+
   @time = now
   @note_news(news, site)
   @note_functions(site, state => state is :blocked | :no_room(_))
@@ -99,6 +121,9 @@ pub fn Journal.note(edit self, now: Duration, news: [News], site: Standby) {
   @note_functions(site, state => state is :recovering)
   @note_replacements(site, state => state is not :off)
   @note_functions(site, state => state is :in_service)
+  prove every rank in 0..site.plan.functions.size {
+    (@services[rank] is some(:in_service)) == (service(site, rank) is :in_service)
+  }
 }
 
 fn Journal.add(edit self, change: Change) {
@@ -106,13 +131,23 @@ fn Journal.add(edit self, change: Change) {
     any event in @events { is_cutoff(event, id) }
   }
 
+  proved require if change is :original(id, :cut_off(confirmation)) { confirmation.system == id }
+
   @events.push(Event { at: @time, change })
+  match change {
+    :aftershock(_, machines_left) => @machines = machines_left
+    :cutoff_failed(_, _, _) => {}
+    :original(id, state) => @originals[id] = state
+    :replacement(id, state) => @replacements[id] = state
+    :function(rank, state) => @services[rank] = state
+  }
 }
 
 fn Journal.note_news(edit self, news: [News], site: Standby) {
+  claim every id, original in site.status.originals { @originals.get(id) == original }
+
   if news.any(item => item is :aftershock(_)) {
     @add(:aftershock(@machines - site.status.machines, site.status.machines))
-    @machines = site.status.machines
   }
 
   for item in news {
@@ -120,30 +155,34 @@ fn Journal.note_news(edit self, news: [News], site: Standby) {
   }
 
   for id, original in site.status.originals {
-    if original != @originals[id] {
-      @add(:original(id, original))
-      @originals[id] = original
-    }
+    if original != @originals[id] { @add(:original(id, original)) }
   }
 }
 
 fn Journal.note_replacements(edit self, site: Standby, is_due: fn(Replacement) -> Bool) {
   proved require every id, original in site.status.originals { @originals.get(id) == original }
+  claim @originals == old @originals and @services == old @services
 
   for id, state in site.status.replacements {
-    if state != @replacements[id] and is_due(state) {
-      @replacements[id] = state
-      @add(:replacement(id, state))
-    }
+    if state != @replacements[id] and is_due(state) { @add(:replacement(id, state)) }
   }
 }
 
 fn Journal.note_functions(edit self, site: Standby, is_due: fn(Service) -> Bool) {
+  claim every rank in 0..site.plan.functions.size {
+    state = service(site, rank)
+    rank < @services.size
+      and if is_due(state) {
+        (@services[rank] is some(:in_service)) == (state is :in_service)
+      } else {
+        @services[rank] == (old @services)[rank]
+      }
+  }
+
   for rank in 0..site.plan.functions.size {
     state = service(site, rank)
     is_still_short = state is :no_room(_) and @services[rank] is some(:no_room(_))
     if @services[rank] != state and not is_still_short and is_due(state) {
-      @services[rank] = state
       @add(:function(rank, state))
     }
   }
