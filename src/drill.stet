@@ -4,14 +4,19 @@ import queue
 import tasks
 import ./cutoff { Confirmation }
 import ./drill_clock { DrillClock, Timekeeper }
-import ./journal { Journal }
+import ./journal { Journal, last_service, service }
 import ./main_site { MainSite, SimulatedMainSite }
 import ./plan { Plan }
 import ./standby { News, Standby }
 import ./workers { Inbox, Job, Tray }
 
 // What happened, and how the site was left.
-pub data Outcome { journal: Journal, site: Standby }
+pub type Outcome { pub readonly journal: Journal, pub readonly site: Standby }
+  // The journal is up to date.
+  claim every rank in 0..@site.plan.functions.size {
+    (last_service(@journal.events, rank) is some(:in_service))
+      == (service(@site, rank) is :in_service)
+  }
 
 pub fn run(plan: Plan) -> Outcome {
   claim if succeeds { identical(result.site.plan, plan) }

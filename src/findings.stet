@@ -1,7 +1,9 @@
 // Sums up a finished drill for each function and each system.
-import ./choice { Shortage }
+import ./choice { Shortage, needs }
 import ./drill { Outcome }
-import ./plan { SystemId }
+import ./journal { Event, last_service, service }
+import ./plan { Plan, SystemId }
+import ./standby { Standby }
 
 pub type Verdict = on_time | late(by: Duration) | down(Reason)
 pub type Reason = not_cut_off(List<SystemId>) | no_room(Shortage)
@@ -21,41 +23,124 @@ pub data SystemFinding {
   first_writable_at: Duration? = none,
 }
 
-pub fn of_functions(outcome: Outcome) -> List<FunctionFinding> {
-  plan = outcome.site.plan
-  data_lost = plan.functions.map(
-    function => function.needs.map(id => plan.systems[id].copy_age).max() else 0s
-  )
+// Whether the verdict is true of the site as the drill left it.
+pub spec fn is_true(verdict: Verdict, site: Standby, rank: Int, spells: [Spell]) -> Bool {
+  function = site.plan.functions.get(rank) else return false
+  decision = site.status.decisions[rank]
+  is_back = decision is :retained
+    and every id in function.needs { site.status.replacements[id] is :writable }
+  match verdict {
+    :on_time => is_back and spells.last() is some(spell) and spell.from <= function.deadline
+    :late(delay) => is_back
+      and spells.last() is some(spell)
+      and spell.from > function.deadline
+      and delay == spell.from - function.deadline
+    :down(:no_room(shortage)) => decision == :no_room(shortage)
+    :down(:not_cut_off(ids)) => decision is :blocked and not ids.is_empty() and every id: SystemId {
+      ids.has(id)
+        == (needs(site.plan, rank, id) and site.status.originals.get(id) is some(:given_up))
+    }
+  }
+}
 
-  var spells = List.filled(plan.functions.size, List<Spell>())
-  for event in outcome.journal.events {
-    :function(rank, service) = event.change else continue
-    if service is :in_service {
+pub spec fn is_open(spells: [Spell]) -> Bool {
+  spells.last() is some(spell) and spell.until is none
+}
+
+pub spec fn is_return(event: Event, rank: Int) -> Bool {
+  event.change is :function(named, :in_service) and named == rank
+}
+
+pub spec fn is_oldest_copy(age: Duration, plan: Plan, rank: Int) -> Bool {
+  function = plan.functions.get(rank) else return false
+  ids = function.needs.keys()
+  (every id in ids { plan.systems[id].copy_age <= age })
+    and (ids.is_empty() or any id in ids { plan.systems[id].copy_age == age })
+}
+
+pub fn of_functions(outcome: Outcome) -> List<FunctionFinding> {
+  claim result.size == outcome.site.plan.functions.size
+  claim every rank, finding in result {
+    is_true(finding.verdict, outcome.site, rank, finding.spells)
+  }
+
+  // A function's last spell has no end just when it isn't down.
+  claim every finding in result { is_open(finding.spells) == (finding.verdict is not :down(_)) }
+
+  // Each spell begins with a return that the journal has.
+  claim every rank, finding in result {
+    every spell in finding.spells {
+      any event in outcome.journal.events { is_return(event, rank) and event.at == spell.from }
+    }
+  }
+
+  // Its data is as old as the oldest copy that it needs, and goes on aging until it returns.
+  claim every rank, finding in result {
+    is_oldest_copy(finding.data_lost, outcome.site.plan, rank)
+      and every spell in finding.spells { spell.data_age == finding.data_lost + spell.from }
+  }
+
+  plan = outcome.site.plan
+  data_lost = List.filled_by(plan.functions.size, rank => oldest_copy(plan, rank))
+
+  spells = find_spells(outcome.journal.events, data_lost)
+  List.filled_by(plan.functions.size, rank => FunctionFinding {
+    verdict: verdict(outcome.site, rank, spells[rank]),
+    data_lost: data_lost[rank],
+    spells: spells[rank],
+  })
+}
+
+fn oldest_copy(plan: Plan, rank: Size) -> Duration {
+  claim is_oldest_copy(result, plan, rank)
+
+  plan.functions[rank].needs.keys().map(id => plan.systems[id].copy_age).max() else 0s
+}
+
+// `data_lost` and the result have an entry for each function.
+fn find_spells(events: [Event], data_lost: [Duration]) -> List<List<Spell>> {
+  claim result.size == data_lost.size
+  claim every rank, found in result {
+    is_open(found) == (last_service(events, rank) is some(:in_service))
+  }
+
+  claim every rank, found in result {
+    every spell in found {
+      any event in events { is_return(event, rank) and event.at == spell.from }
+    }
+  }
+
+  claim every rank, found in result {
+    every spell in found { spell.data_age == data_lost[rank] + spell.from }
+  }
+
+  var spells = List.filled(data_lost.size, List<Spell>())
+  for event in events {
+    :function(rank, state) = event.change else continue
+    if state is :in_service {
       spells[rank].push(Spell { from: event.at, data_age: data_lost[rank] + event.at })
     } else if edit spells[rank].last() is some(spell) and spell.until is none {
       spell.until = event.at
     }
   }
 
-  List.filled_by(plan.functions.size, rank => FunctionFinding {
-    verdict: verdict(outcome, rank, spells[rank]),
-    data_lost: data_lost[rank],
-    spells: spells[rank],
-  })
+  spells
 }
 
 // The return that lasted is the one that counts against the deadline.
-fn verdict(outcome: Outcome, rank: Int, spells: [Spell]) -> Verdict {
-  function = outcome.site.plan.functions[rank]
-  status = outcome.site.status
+fn verdict(site: Standby, rank: Size, spells: [Spell]) -> Verdict {
+  require rank < site.plan.functions.size
+  proved require is_open(spells) == (service(site, rank) is :in_service)
+  claim is_true(result, site, rank, spells)
+  claim is_open(spells) == (result is not :down(_))
+
+  function = site.plan.functions[rank]
+  status = site.status
   match status.decisions[rank] {
     :retained => {
-      lasting = spells.last() else panic("a drill goes on until each retained function is back")
-      if lasting.from <= function.deadline {
-        :on_time
-      } else {
-        :late(lasting.from - function.deadline)
-      }
+      some(Spell { from, until: none, .. }) =
+        spells.last() else panic("a drill goes on until each retained function is back")
+      if from <= function.deadline { :on_time } else { :late(from - function.deadline) }
     }
     :blocked =>
       :down(:not_cut_off(function.needs.keys().filter(id => status.originals[id] is :given_up)))
