@@ -4,6 +4,7 @@ import unicode
 import ./choice { Shortage }
 import ./drill { Outcome }
 import ./findings { FunctionFinding, Reason, Verdict }
+import ./journal { is_cutoff, is_opening }
 import ./plan { Plan }
 
 pub fn write(outcome: Outcome) -> Text {
@@ -108,11 +109,32 @@ fn reason_text(plan: Plan, reason: Reason) -> Text {
   }
 }
 
-// Sets each cutoff beside the first writes that it allowed.
 fn system_table(outcome: Outcome) -> Text {
-  var rows: List<List<Text>> = [
+  headings: List<List<Text>> = [
     ["System", "Machines", "Failed cutoffs", "Original cut off", "Writes opened", "Now"],
   ]
+  unicode.format_table(headings + system_rows(outcome), [])
+}
+
+// Sets each cutoff beside the first writes that it allowed.
+fn system_rows(outcome: Outcome) -> List<List<Text>> {
+  spec events = outcome.journal.events
+  claim result.size == outcome.site.plan.systems.size
+  claim every id, row in result {
+    row.size == 6 and row[0] == outcome.site.plan.systems[id].name
+  }
+
+  // Either the replacement never accepted writes, or the row has a true cutoff that came no later.
+  claim every id, row in result {
+    (row[4] == "never" and every event in events { not is_opening(event, id) })
+      or any opening in events {
+        is_opening(opening, id) and row[4] == span(opening.at) and any cutoff in events {
+          is_cutoff(cutoff, id) and row[3] == span(cutoff.at) and cutoff.at <= opening.at
+        }
+      }
+  }
+
+  var rows = List<List<Text>>()
   for id, finding in findings.of_systems(outcome) {
     system = outcome.site.plan.systems[id]
     rows.push([
@@ -125,5 +147,5 @@ fn system_table(outcome: Outcome) -> Text {
     ])
   }
 
-  unicode.format_table(rows, [])
+  rows
 }

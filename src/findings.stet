@@ -1,7 +1,7 @@
 // Sums up a finished drill for each function and each system.
 import ./choice { Shortage, needs }
 import ./drill { Outcome }
-import ./journal { Event, last_service, service }
+import ./journal { Event, is_cutoff, is_opening, last_service, service }
 import ./plan { Plan, SystemId }
 import ./standby { Standby }
 
@@ -149,11 +149,68 @@ fn verdict(site: Standby, rank: Size, spells: [Spell]) -> Verdict {
 }
 
 pub fn of_systems(outcome: Outcome) -> List<SystemFinding> {
+  spec events = outcome.journal.events
+  claim result.size == outcome.site.plan.systems.size
+
+  // The time of a cutoff is that of its evidence.
+  claim every id, finding in result {
+    if finding.cut_off_at is some(at) {
+      any event in events { is_cutoff(event, id) and event.at == at }
+    }
+  }
+
+  // The first writes are the earliest that the journal has.
+  claim every id, finding in result {
+    if finding.first_writable_at is some(at) {
+      any event in events { is_opening(event, id) and event.at == at }
+    }
+  }
+
+  claim every id, finding in result {
+    every event in events {
+      if is_opening(event, id) { finding.first_writable_at is some(at) and at <= event.at }
+    }
+  }
+
+  // No replacement accepted writes before its original was cut off.
+  claim every finding in result {
+    if finding.first_writable_at is some(opened) { finding.cut_off_at is some(at) and at <= opened }
+  }
+
   var findings = List.filled(outcome.site.plan.systems.size, SystemFinding {})
-  for event in outcome.journal.events {
+  for done, event in outcome.journal.events {
+    invariant every id, finding in findings {
+      if finding.cut_off_at is some(at) {
+        any i in 0..done { is_cutoff(events[i], id) and events[i].at == at }
+      } else {
+        every i in 0..done { not is_cutoff(events[i], id) }
+      }
+    }
+
+    invariant every id, finding in findings {
+      if finding.first_writable_at is some(at) {
+        any i in 0..done { is_opening(events[i], id) and events[i].at == at }
+      }
+    }
+
+    invariant every id, finding in findings {
+      every i in 0..done {
+        if is_opening(events[i], id) {
+          finding.first_writable_at is some(at) and at <= events[i].at
+        }
+      }
+    }
+
+    invariant every finding in findings {
+      if finding.first_writable_at is some(opened) {
+        finding.cut_off_at is some(at) and at <= opened
+      }
+    }
+
     match event.change {
       :cutoff_failed(id, _, _) => findings[id].failed_attempts += 1
-      :original(id, :cut_off(_)) => findings[id].cut_off_at = event.at
+      :original(id, :cut_off(_)) if findings[id].cut_off_at is none =>
+        findings[id].cut_off_at = event.at
       :replacement(id, :writable) if findings[id].first_writable_at is none =>
         findings[id].first_writable_at = event.at
       else => {}

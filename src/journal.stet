@@ -45,6 +45,10 @@ pub spec fn is_cutoff(event: Event, id: Int) -> Bool {
     and confirmation.system == id
 }
 
+pub spec fn is_opening(event: Event, id: Int) -> Bool {
+  event.change is :replacement(named, :writable) and named == id
+}
+
 // What the latest event about this function says.
 pub spec fn last_service(events: [Event], rank: Int) -> Service? {
   latest = events.last() else return none
@@ -71,6 +75,11 @@ pub type Journal {
     if event.change is :replacement(id, :writable) {
       any earlier in 0..at { is_cutoff(@events[earlier], id) }
     }
+  }
+
+  // The evidence for each cutoff comes from that very original.
+  claim every event in @events {
+    if event.change is :original(id, :cut_off(confirmation)) { confirmation.system == id }
   }
 
   // What's remembered has been noted.
@@ -155,6 +164,9 @@ fn Journal.note_news(edit self, news: [News], site: Standby) {
   }
 
   for id, original in site.status.originals {
+    // Without this, the proof takes a long search.
+    invariant every done in 0..id { @originals.get(done) == site.status.originals[done] }
+
     if original != @originals[id] { @add(:original(id, original)) }
   }
 }

@@ -35,6 +35,17 @@ fn report_error(exit_code: u8, message: Str) -> u8 {
 }
 
 fn main() -> u8 {
+  // What's printed begins with the account of a drill of the plan that was read.
+  claim before io.write_stdout(printed) {
+    any plan_file.parse(_) returned plan {
+      any account.write(outcome) returned text {
+        identical(outcome.site.plan, plan) and printed.starts_with(text)
+      }
+    }
+  }
+
+  claim never uses Stdout except [io.write_stdout, cli.read, cli.report]
+
   options = cli.read<Options>("drill") catch e { return cli.report(e) }
   source = io.reader_or_stdin(options.plan.path()).read_all() catch e {
     return report_error(2, "{e}")
