@@ -1,5 +1,6 @@
+import ./model { modeled_account }
 import ./plan { Aftershock }
-import ./samples { simple_plan }
+import ./samples { crowded_sketch, simple_plan }
 
 expect [0s, 1500ms, 10m, 70s, 2h, 100m, 1h + 5s].map(length => span(length))
   == ["0s", "1.5s", "10m", "1m10s", "2h", "1h40m", "1h0m5s"]
@@ -37,4 +38,21 @@ test "the account has each return, each reason and each cutoff" {
     s3      0         0               5m                10m            up
 
     """
+}
+
+test "the accounts of crowded drills match the model" {
+  var found = List<FunctionFinding>()
+  for seed in 0..300 {
+    plan = crowded_sketch(u64(seed)).plan()
+    outcome = drill.run(plan)
+    expect write(outcome) == modeled_account(plan)
+    found.append(findings.of_functions(outcome))
+  }
+
+  // These drills have to reach the rare cases, or the test would pass without trying them.
+  came_back = found.filter(finding => finding.spells.size > 1)
+  expect came_back.any(finding => finding.verdict is :on_time)
+  expect came_back.any(finding => finding.verdict is :late(_))
+  expect came_back.any(finding => finding.verdict is :down(_))
+  expect found.any(finding => finding.verdict is :down(:not_cut_off(ids)) and ids.size > 1)
 }

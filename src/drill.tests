@@ -1,5 +1,6 @@
 import ./journal { Change }
-import ./plan { Aftershock, SystemId }
+import ./model { Picture, last_minute, modeled }
+import ./plan { Aftershock }
 import ./samples { Sketch, confirmation, simple_plan }
 
 fn Outcome.times(self, change: Change) -> List<Duration> {
@@ -39,53 +40,6 @@ test "a canceled drill fails, and gives no partial outcome" {
     _ = tasks.sleep(2s)
     expect run(simple_plan(1, [1], [[0]])) fails _
   })
-}
-
-// What accepts writes, and what's in service.
-data Picture { systems: Set<Int> = Set(), functions: Set<Int> = Set() }
-
-// No sketch has anything left to do by then.
-const last_minute = 30
-
-// A plain model with no tasks and no news, which works out each minute from the plan.
-fn modeled(plan: Plan) -> List<Picture> {
-  var pictures = List<Picture>(), running_since = Map<SystemId, Duration>()
-  for minute in 0..=last_minute {
-    now = 1m * minute
-    lost = plan.aftershocks.sum(shock => if shock.at <= now { shock.machines_lost } else { 0 })
-
-    var wanted = Set<SystemId>(), retained = List<Int>()
-    for rank, function in plan.functions {
-      together = wanted.union(function.needs)
-      is_hopeless = function.needs.any(id => {
-        system = plan.systems[id]
-        system.cutoff_faults.size >= plan.cutoff_attempts
-          and system.cutoff_time * plan.cutoff_attempts <= now
-      })
-
-      if not is_hopeless
-          and together.keys().sum(id => plan.systems[id].machines) <= max(plan.machines - lost, 0) {
-        wanted = together
-        retained.push(rank)
-      }
-    }
-
-    var picture = Picture {}
-    running_since.retain((id, _) => wanted.has(id))
-    for id in wanted {
-      system = plan.systems[id]
-      faults = system.cutoff_faults.size
-      is_started = running_since.get_or_insert(id, now) + system.startup_time <= now
-      is_cut_off = faults < plan.cutoff_attempts and system.cutoff_time * (faults + 1) <= now
-      if is_started and is_cut_off { picture.systems.add(id) }
-    }
-
-    picture.functions =
-      Set.of(retained.filter(rank => plan.functions[rank].needs.all(id => picture.systems.has(id))))
-    pictures.push(picture)
-  }
-
-  pictures
 }
 
 fn Outcome.picture(self, now: Duration) -> Picture {

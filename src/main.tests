@@ -1,5 +1,7 @@
 // These tests run the real main on a simulated machine.
 import server/scenarios { CommandResult, run_command }
+import ./model { modeled_account }
+import ./samples { Sketch }
 
 const bank: Str = embed "../examples/bank.json"
 
@@ -15,6 +17,13 @@ test "a plan is read from a file or from standard input" with scenarios {
       "Functions: 2 on time, 1 late, 3 down\nMachines: 24 at first, 21 left, 20 in use\n"
     )
     expect run_command("-", input: bank) == ran
+  })
+}
+
+test "the whole printed account matches the model" (sketch: Sketch) with scenarios {
+  with_tool(() => {
+    expect run_command("-", input: sketch.json())
+      == CommandResult { exit_code: 0, stdout: modeled_account(sketch.plan()) }
   })
 }
 

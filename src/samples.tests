@@ -1,4 +1,6 @@
 // Small plans for tests, written by hand or generated.
+import arrays
+import random
 import ./cutoff { Confirmation }
 import ./main_site { MainSite }
 import ./plan { Aftershock, Attempts, CutoffFault, Function, Machines, Plan, System, SystemId }
@@ -65,6 +67,32 @@ pub data Sketch {
   aftershocks: Short<AftershockSketch>,
 }
 
+// A site that's short of room, and loses it a little at a time. Generated sketches seldom have a
+// function that's given up and comes back, and these often do.
+pub fn crowded_sketch(seed: u64) -> Sketch {
+  var rng = random.new(seed)
+  Sketch {
+    machines: 4 + rng.below(7),
+    retries: rng.below(3),
+    systems: arrays.map([0; 5], _ => SystemSketch {
+      machines: 1 + rng.below(4),
+      startup: rng.below(4),
+      cutoff: rng.below(3),
+      age: rng.below(5),
+      faults: List.filled_by(max(rng.below(8) - 4, 0), _ => CutoffFault.all[rng.below(2)]),
+    }),
+    functions: List.filled_by(6, _ => {
+      first = rng.below(5)
+      second = if rng.below(2) == 0 { first } else { rng.below(5) }
+      FunctionSketch { needs: [first, second, first], deadline: rng.below(15) }
+    }),
+    aftershocks: List.filled_by(rng.below(7), _ => AftershockSketch {
+      at: rng.below(15),
+      lost: 1 + rng.below(2),
+    }),
+  }
+}
+
 pub fn Sketch.plan(self) -> Plan {
   Plan {
     machines: @machines,
@@ -87,4 +115,25 @@ pub fn Sketch.plan(self) -> Plan {
       machines_lost: shock.lost,
     }),
   }
+}
+
+// The same plan, as a planner would write it.
+pub fn Sketch.json(self) -> Text {
+  systems = List.filled_by(@systems.size, id => {
+    system = @systems[id]
+    faults = system.faults.map(fault => "\"{fault.name}\"").join(", ")
+    "\{\"name\": \"s{id}\", \"machines\": {system.machines}, \"startup\": \"{system.startup}m\", "
+      + "\"cutoff\": \"{system.cutoff}m\", \"copy_age\": \"{system.age}m\", "
+      + "\"cutoff_faults\": [{faults}]}"
+  })
+
+  functions = List.filled_by(@functions.size, rank => {
+    needs = @functions[rank].needs.map(id => "\"s{id}\"").join(", ")
+    "\{\"name\": \"f{rank}\", \"needs\": [{needs}], \"deadline\": \"{@functions[rank].deadline}m\"}"
+  })
+
+  shocks = @aftershocks.map(shock => "\{\"at\": \"{shock.at}m\", \"machines_lost\": {shock.lost}}")
+  "\{\"machines\": {@machines}, \"cutoff_attempts\": {@retries + 1}, "
+    + "\"systems\": [{systems.join(", ")}], \"functions\": [{functions.join(", ")}], "
+    + "\"aftershocks\": [{shocks.join(", ")}]}"
 }

@@ -1,0 +1,155 @@
+// What a sketch's drill should do and print, worked out from the plan alone. It must share no code
+// with the drill, or one slip would change both.
+import unicode
+import ./plan { Function, Plan, SystemId }
+
+// What accepts writes, and what's in service.
+pub data Picture { systems: Set<Int> = Set(), functions: Set<Int> = Set() }
+
+// No sketch has anything left to do by then.
+pub const last_minute = 30
+
+// A plain model with no tasks and no news, which works out each minute from the plan.
+pub fn modeled(plan: Plan) -> List<Picture> {
+  var pictures = List<Picture>(), running_since = Map<SystemId, Duration>()
+  for minute in 0..=last_minute {
+    now = 1m * minute
+    lost = plan.aftershocks.sum(shock => if shock.at <= now { shock.machines_lost } else { 0 })
+
+    var wanted = Set<SystemId>(), retained = List<Int>()
+    for rank, function in plan.functions {
+      together = wanted.union(function.needs)
+      is_hopeless = function.needs.any(id => {
+        system = plan.systems[id]
+        system.cutoff_faults.size >= plan.cutoff_attempts
+          and system.cutoff_time * plan.cutoff_attempts <= now
+      })
+
+      if not is_hopeless
+          and together.keys().sum(id => plan.systems[id].machines) <= max(plan.machines - lost, 0) {
+        wanted = together
+        retained.push(rank)
+      }
+    }
+
+    var picture = Picture {}
+    running_since.retain((id, _) => wanted.has(id))
+    for id in wanted {
+      system = plan.systems[id]
+      faults = system.cutoff_faults.size
+      is_started = running_since.get_or_insert(id, now) + system.startup_time <= now
+      is_cut_off = faults < plan.cutoff_attempts and system.cutoff_time * (faults + 1) <= now
+      if is_started and is_cut_off { picture.systems.add(id) }
+    }
+
+    picture.functions =
+      Set.of(retained.filter(rank => plan.functions[rank].needs.all(id => picture.systems.has(id))))
+    pictures.push(picture)
+  }
+
+  pictures
+}
+
+// The whole of the account. Only the padding of its tables is left to a library.
+pub fn modeled_account(plan: Plan) -> Text {
+  pictures = modeled(plan)
+  left = max(plan.machines - plan.aftershocks.sum(shock => shock.machines_lost), 0)
+  var running = Set<SystemId>(), free = left, reasons = "", late = 0, down = 0
+  var rows: List<List<Text>> = [
+    cells("#|Function|Result|Deadline|Data lost|Returned|Data age|Given up"),
+  ]
+  for rank, function in plan.functions {
+    spells = spells_of(pictures, rank)
+    var verdict = "down"
+    if reason_to_stay_down(plan, function, running, free) is some(reason) {
+      reasons.add("{function.name}: {reason}\n")
+      down += 1
+    } else {
+      free -= machines_of(plan, function.needs.difference(running))
+      running.add_all(function.needs)
+      delay = spells[spells.size - 1].0 - function.deadline
+      verdict = if delay > 0s { "{clock_text(delay)} late" } else { "on time" }
+      if delay > 0s { late += 1 }
+    }
+
+    lost = function.needs.map(id => plan.systems[id].copy_age).max() else panic("it needs a system")
+    start = "{rank + 1}|{function.name}|{verdict}|{clock_text(function.deadline)}"
+    if spells.is_empty() { rows.push(cells("{start}|-|never|-")) }
+    for at, (from, until) in spells {
+      lead = if at == 0 { "{start}|{clock_text(lost)}" } else { "||||" }
+      end = until.map(time => clock_text(time)) else ""
+      rows.push(cells("{lead}|{clock_text(from)}|{clock_text(lost + from)}|{end}"))
+    }
+  }
+
+  "Functions: {plan.functions.size - late - down} on time, {late} late, {down} down\n"
+    + "Machines: {plan.machines} at first, {left} left, {left - free} in use\n"
+    + "Times are counted from the earthquake.\n"
+    + "\nFunctions\n---------\n{unicode.format_table(rows, [:right])}"
+    + (if down > 0 {
+      "\nWhy functions stayed down\n-------------------------\n{reasons}"
+    } else {
+      ""
+    })
+    + "\nSystems\n-------\n{system_table(plan, pictures)}"
+}
+
+// When the function returned each time, and when it was given up again.
+fn spells_of(pictures: [Picture], rank: Int) -> List<(Duration, Duration?)> {
+  is_up = pictures.map(picture => picture.functions.has(rank))
+  var spells = List<(Duration, Duration?)>()
+  for minute in 0..is_up.size {
+    if is_up[minute] and (minute == 0 or not is_up[minute - 1]) {
+      spells.push((1m * minute, is_up[minute..].find(false).map(length => 1m * (minute + length))))
+    }
+  }
+
+  spells
+}
+
+// `running` is what the higher functions keep, and `free` is the room that they leave.
+fn reason_to_stay_down(plan: Plan, function: Function, running: Set<SystemId>, free: Int) -> Text? {
+  hopeless =
+    function.needs.keys().filter(id => plan.systems[id].cutoff_faults.size >= plan.cutoff_attempts)
+  if not hopeless.is_empty() {
+    names = hopeless.map(id => plan.systems[id].name).join(", ")
+    return "no cutoff was confirmed for {names}, which may still be writing at the main site"
+  }
+
+  needed = machines_of(plan, function.needs.difference(running))
+  if needed <= free { return none }
+  noun = if needed == 1 { "machine" } else { "machines" }
+  "no room (it needs {needed} {noun}, with {free} left after higher functions)"
+}
+
+fn system_table(plan: Plan, pictures: [Picture]) -> Text {
+  var rows: List<List<Text>> = [
+    cells("System|Machines|Failed cutoffs|Original cut off|Writes opened|Now"),
+  ]
+  for id, system in plan.systems {
+    failed = min(system.cutoff_faults.size, plan.cutoff_attempts)
+    cut_off = if failed < plan.cutoff_attempts {
+      clock_text(system.cutoff_time * (failed + 1))
+    } else {
+      "NOT CONFIRMED"
+    }
+
+    first_minute = pictures.find_where(picture => picture.systems.has(id))
+    opened = first_minute.map(minute => clock_text(1m * minute)) else "never"
+    now = if pictures[last_minute].systems.has(id) { "up" } else { "off" }
+    rows.push(cells("{system.name}|{system.machines}|{failed}|{cut_off}|{opened}|{now}"))
+  }
+
+  unicode.format_table(rows, [])
+}
+
+fn machines_of(plan: Plan, ids: Set<SystemId>) -> Int {
+  ids.keys().sum(id => plan.systems[id].machines)
+}
+
+fn cells(row: Str) -> List<Text> { row.split('|').map(cell => copy cell) }
+
+// A sketch's times are whole minutes, and under an hour.
+fn clock_text(time: Duration) -> Text {
+  if time == 0s { "0s" } else { "{time.seconds() / 60}m" }
+}
