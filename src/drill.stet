@@ -10,6 +10,8 @@ import ./plan { Plan }
 import ./standby { News, Standby }
 import ./workers { Inbox, Job, Tray }
 
+const queue_size = 64
+
 // What happened, and how the site was left.
 pub type Outcome { pub readonly journal: Journal, pub readonly site: Standby }
   // The journal is up to date.
@@ -34,7 +36,7 @@ pub fn run(plan: Plan) -> Outcome {
   with DrillClock = Timekeeper(), Inbox = Tray {} {
     with MainSite = SimulatedMainSite { systems: plan.systems } {
       // A job that had to wait for another to end would stop the clock, and so wait forever.
-      queue.Queue<Job>.new(64).feed_workers(
+      queue.Queue<Job>.new(queue_size).feed_workers(
         max_tasks: tasks.unlimited,
         start => coordinate(plan, job => {
           DrillClock.enlist()

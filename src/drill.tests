@@ -1,7 +1,9 @@
+import ./account
 import ./journal { Change }
 import ./model { Picture, last_minute, modeled }
 import ./plan { Aftershock }
-import ./samples { Sketch, confirmation, simple_plan }
+import ./samples { Sketch, confirmation, crowded_sketch, simple_plan }
+import ./timeline
 
 fn Outcome.times(self, change: Change) -> List<Duration> {
   @journal.events.filter(event => event.change == change).map(event => event.at)
@@ -33,6 +35,30 @@ test "every order of tasks gives the same events" {
   plan.aftershocks = [0m, 10m, 10m, 20m].map(at => Aftershock { at, machines_lost: 1 })
   expected = run(plan).journal.events
   expect simulate(only: [], () => run(plan)).journal.events == expected
+}
+
+fn expect_same_in_every_order(plan: Plan) {
+  expected = run(plan)
+  outcome = simulate(only: [], () => run(plan))
+  expect outcome.journal.events == expected.journal.events
+  expect account.write(outcome) == account.write(expected)
+  expect timeline.write(outcome) == timeline.write(expected)
+}
+
+test "every order of tasks gives the same account of any plan" (sketch: Sketch) {
+  expect_same_in_every_order(sketch.plan())
+}
+
+test "every order of tasks gives the same account of a crowded site" (seed: u64) {
+  expect_same_in_every_order(crowded_sketch(seed).plan())
+}
+
+test "every order of tasks gives the same account when the jobs overflow their queue" {
+  count = queue_size + 1
+  var plan = simple_plan(count, List.filled(count, 1), List.filled_by(count, id => [id]))
+  for edit system in plan.systems { system.cutoff_faults = [:no_answer] }
+  plan.aftershocks = [Aftershock { at: 10m, machines_lost: 2 }]
+  expect_same_in_every_order(plan)
 }
 
 test "a canceled drill fails, and gives no partial outcome" {
