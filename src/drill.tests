@@ -68,22 +68,24 @@ test "a canceled drill fails, and gives no partial outcome" {
   })
 }
 
+fn Picture.apply(edit self, change: Change) {
+  match change {
+    :replacement(id, :writable) => _ = @systems.add(id)
+    :replacement(id, _) => _ = @systems.swap_remove(id)
+    :function(rank, :in_service) => _ = @functions.add(rank)
+    :function(rank, _) => _ = @functions.swap_remove(rank)
+    else => {}
+  }
+}
+
 fn Outcome.picture(self, now: Duration) -> Picture {
   var picture = Picture {}
-  for event in @journal.events.filter(event => event.at <= now) {
-    match event.change {
-      :replacement(id, :writable) => _ = picture.systems.add(id)
-      :replacement(id, _) => _ = picture.systems.swap_remove(id)
-      :function(rank, :in_service) => _ = picture.functions.add(rank)
-      :function(rank, _) => _ = picture.functions.swap_remove(rank)
-      else => {}
-    }
-  }
-
+  for event in @journal.events.filter(event => event.at <= now) { picture.apply(event.change) }
   picture
 }
 
-test "each minute of a drill matches the model" (sketch: Sketch) {
+test "each minute of a drill matches the model" (drawn: Sketch, seed: u64) {
+  sketch = each(drawn, crowded_sketch(seed))
   outcome = run(sketch.plan())
   for minute, picture in modeled(sketch.plan()) { expect outcome.picture(1m * minute) == picture }
 
@@ -91,7 +93,8 @@ test "each minute of a drill matches the model" (sketch: Sketch) {
   expect outcome.site.status.replacements.all(state => state is :off | :writable)
 }
 
-test "the journal has each cutoff before its replacement's first write" (sketch: Sketch) {
+test "the journal has each cutoff before its replacement's first write" (drawn: Sketch, seed: u64) {
+  sketch = each(drawn, crowded_sketch(seed))
   changes = run(sketch.plan()).journal.events.map(event => event.change)
   for at, change in changes {
     if change is :replacement(id, :writable) {
@@ -100,7 +103,11 @@ test "the journal has each cutoff before its replacement's first write" (sketch:
   }
 }
 
-test "no function would gain a minute of service if those below it didn't exist" (sketch: Sketch) {
+test "no function would gain a minute of service if those below it didn't exist" (
+  drawn: Sketch,
+  seed: u64,
+) {
+  sketch = each(drawn, crowded_sketch(seed))
   whole = run(sketch.plan())
   for count in 1..sketch.functions.size {
     var plan = sketch.plan()
@@ -108,6 +115,20 @@ test "no function would gain a minute of service if those below it didn't exist"
     alone = run(plan)
     for minute in 0..=last_minute {
       expect whole.picture(1m * minute).functions.has_all(alone.picture(1m * minute).functions)
+    }
+  }
+}
+
+test "at no line of the timeline is a function back without all its systems" (
+  drawn: Sketch,
+  seed: u64,
+) {
+  plan = each(drawn, crowded_sketch(seed)).plan()
+  var picture = Picture {}
+  for event in run(plan).journal.events {
+    picture.apply(event.change)
+    for rank in picture.functions {
+      expect plan.functions[rank].needs.all(id => picture.systems.has(id))
     }
   }
 }

@@ -34,6 +34,22 @@ pub fn work(plan: Plan, job: Job) {
     }
   }
 
+  // A startup is reported only once that system's whole startup time has been slept.
+  claim before Inbox.post(item) {
+    if item is :started(id, since) {
+      job == :start_up(id, since)
+        and plan.systems.get(id) is some(system)
+        and drill_clock.sleep(length: system.startup_time) returned _
+    }
+  }
+
+  // A cutoff is given up only once its last attempt has failed.
+  claim before Inbox.post(item) {
+    if item is :cutoff_given_up(id) {
+      cutoff.attempt(id: id, number: plan.cutoff_attempts) returned :failed(_)
+    }
+  }
+
   match job {
     :cut_off(id) => cut_off(id, plan.cutoff_attempts)
     :start_up(id, since) => {

@@ -18,6 +18,12 @@ test "silence confirms nothing" {
   expect Inbox.take_all() == [:cutoff_failed(7, 1, :no_answer), :cutoff_given_up(7)]
 }
 
+test "a canceled attempt neither confirms a cutoff nor gives it up" {
+  MainSite.cut_off.answer_next(:canceled)
+  expect cut_off(7, 1) fails NoAnswer {}
+  expect Inbox.take_all().is_empty()
+}
+
 shared type UnreliableSite { stopped: Set<SystemId> = Set() }
 
 UnreliableSite is MainSite {
