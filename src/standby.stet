@@ -63,6 +63,18 @@ pub type Standby { pub readonly plan: Plan, pub readonly status: Status }
   claim load(@plan.systems, @status.replacements.map(replacement => replacement is not :off))
     <= @status.machines
 
+  // No change to the site, even by a method that's added later, interrupts a system that's needed.
+  claim every method {
+    every id, earlier in old @status.replacements {
+      if earlier is not :off and is_needed(@plan, @status, id) {
+        @status.replacements.get(id) is some(later)
+          and (later == earlier
+            or later is :writable
+            or (earlier is :starting(_) and later is :read_only))
+      }
+    }
+  }
+
 pub spec fn is_needed(plan: Plan, status: Status, id: Int) -> Bool {
   is_needed_above(plan, status.decisions, plan.functions.size, id)
 }
