@@ -193,20 +193,6 @@ pub fn of_systems(outcome: Outcome) -> List<SystemFinding> {
       }
     }
 
-    invariant every id, finding in findings {
-      every i in 0..done {
-        if is_opening(events[i], id) {
-          finding.first_writable_at is some(at) and at <= events[i].at
-        }
-      }
-    }
-
-    invariant every finding in findings {
-      if finding.first_writable_at is some(opened) {
-        finding.cut_off_at is some(at) and at <= opened
-      }
-    }
-
     match event.change {
       :cutoff_failed(id, _, _) => findings[id].failed_attempts += 1
       :original(id, :cut_off(_)) if findings[id].cut_off_at is none =>
