@@ -14,7 +14,8 @@
 ## Rules that must always hold
 1. A replacement never accepts writes until the original is confirmed cut off. Silence confirms
    nothing.
-2. A shared system stays up while any retained function needs it.
+2. A shared system stays up while any retained function needs it. It's never started afresh, even
+   if it's still starting or read-only.
 3. A function is never sacrificed to make room for one of lower priority.
 4. The standby site never runs more than its remaining machines can hold.
 5. The account calls a function back only while every system that it needs accepts writes, and gives
@@ -28,6 +29,8 @@
   frees them at once when it's stopped.
 - The functions are chosen again after each aftershock and each cutoff that's given up. So one that
   was left out can be brought in later, even at the cost of a lesser one that's already in service.
+- A replacement accepts writes as soon as both its startup has finished and its cutoff is confirmed.
+  A confirmed cutoff is final.
 - A stopped replacement needs its whole startup time again. The age of its data is still counted
   from the copy made before the earthquake.
 - Within one instant, aftershocks and cutoffs count before startups that finish.

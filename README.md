@@ -46,24 +46,50 @@ Deadlines and aftershocks are counted from the earthquake.
 An attempt orders the original cut off, and then tries a write through it. Only a refused write
 confirms the cutoff.
 
-A plan of 10,000 systems, each with its own times, takes about 2 seconds, and one of 50,000 about 30.
+Time grows with the number of systems times the number of instants at which something happens. A
+plan of 10,000 systems, each with its own times, takes 2 to 10 seconds.
 
 ## What's proved
 For every plan, and whatever news reaches the standby site in whatever order:
-- **A replacement never accepts writes until the original is confirmed cut off.** A worker reports a
-  cutoff only after that very original has refused a write, and the site opens a replacement only on
-  such a report. Carrying the report from the worker to the site is only tested.
+- **A replacement never accepts writes until the original is confirmed cut off.** The site opens one
+  only while it holds evidence that that very original refused a write. Only `src/cutoff.stet` can
+  make such evidence, and it does so only after the plan's simulated original has run out of faults
+  within the plan's attempts. In the rows of the account's table of systems, each time of first
+  writes has a time of cutoff beside it that's no later.
 - **A shared system stays up while any retained function needs it.** A system is off just when no
-  retained function needs it, and once it accepts writes it goes on doing so until then.
-- **A function is never sacrificed to make room for one of lower priority.** It's retained unless one
-  of its cutoffs was given up, or it wouldn't fit beside the retained functions above it alone.
+  retained function needs it. Until then it's never stopped or started afresh, whether it's
+  starting, read-only or accepting writes.
+- **A function is never sacrificed to make room for one of lower priority.** It's retained just when
+  none of its cutoffs was given up, and it fits beside the retained functions above it alone.
 - What's starting or running fits on the machines that the reported aftershocks have left.
-- A function counts as back just when it's retained and all of its systems accept writes.
+- The site acts on what it hears. A confirmed cutoff is never ignored or undone. A needed replacement
+  accepts writes as soon as it has heard of both its cutoff and the end of its own startup, and no
+  sooner. A worker gives up a cutoff only when the last attempt has failed.
+- A function is found to be on time or late only if it's retained and all its systems accept writes
+  at the end. Which of the two, and by how much, follows from its last listed return.
+- The reason found for a function that's down is true of the site at the end: just those of its
+  systems whose cutoffs were given up, or both the machines that it needs and those that higher
+  functions leave.
+- The data that's found to be lost is the age of the function's oldest copy, and each data age is
+  that plus the time of the return.
+- The command prints no account but that of the plan that it read.
+
+The proofs stop at the findings and at those rows, and don't cover the text that's made from them.
+Nor do they say that a drill ends, or that news arrives.
 
 ## What's only tested
-- That a drill ends with every retained function back, and the time of each return. Generated drills
-  are compared, minute by minute, with a plain model.
-- That the order in which tasks run doesn't change what happens.
-- Reading the plan, and the account's times, data ages, deadlines, reasons and wording.
+- That a drill ends, that each worker's news reaches the site once and on time, and so the time of
+  every cutoff, return and loss of service. Generated drills are compared, minute by minute, with a
+  plain model.
+- The printed account. All of it is compared with the model's on generated plans, some of them read
+  from JSON by the command itself, and some so crowded that functions are given up and come back.
+- That the order in which tasks run changes neither the account nor the timeline. Some orders are
+  tried for each generated plan.
+- That no line of the timeline has a function back without all its systems, and the timeline's
+  wording.
+- Reading the plan, and refusing a bad one.
 
-Indexes and sums are checked at run time.
+## What's checked at run time
+The drill stops with a panic, and prints no account, if a retained function isn't back at the end,
+if time would pass while a worker is busy or would run backward, or if an index or a sum is out of
+range.
