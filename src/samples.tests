@@ -1,5 +1,4 @@
 // Small plans for tests, written by hand or generated.
-import arrays
 import random
 import ./cutoff { Confirmation }
 import ./main_site { MainSite }
@@ -74,13 +73,13 @@ pub fn crowded_sketch(seed: u64) -> Sketch {
   Sketch {
     machines: 4 + rng.below(7),
     retries: rng.below(3),
-    systems: arrays.map([0; 5], _ => SystemSketch {
-      machines: 1 + rng.below(4),
-      startup: rng.below(4),
-      cutoff: rng.below(3),
-      age: rng.below(5),
-      faults: List.filled_by(max(rng.below(8) - 4, 0), _ => CutoffFault.all[rng.below(2)]),
-    }),
+    systems: [
+      crowded_system(edit rng),
+      crowded_system(edit rng),
+      crowded_system(edit rng),
+      crowded_system(edit rng),
+      crowded_system(edit rng),
+    ],
     functions: List.filled_by(6, _ => {
       first = rng.below(5)
       second = if rng.below(2) == 0 { first } else { rng.below(5) }
@@ -90,6 +89,16 @@ pub fn crowded_sketch(seed: u64) -> Sketch {
       at: rng.below(15),
       lost: 1 + rng.below(2),
     }),
+  }
+}
+
+fn crowded_system(edit rng: random.Rng) -> SystemSketch {
+  SystemSketch {
+    machines: 1 + rng.below(4),
+    startup: rng.below(4),
+    cutoff: rng.below(3),
+    age: rng.below(5),
+    faults: List.filled_by(max(rng.below(8) - 4, 0), _ => CutoffFault.all[rng.below(2)]),
   }
 }
 
