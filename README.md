@@ -72,7 +72,7 @@ For every plan, and whatever news reaches the standby site in whatever order:
   functions leave.
 - The data that's found to be lost is the age of the function's oldest copy, and each data age is
   that plus the time of the return.
-- The command prints no account but that of the plan that it read.
+- What the command prints of a drill begins with the account of the very plan that it read.
 
 The proofs stop at the findings and at those rows, and don't cover the text that's made from them.
 Nor do they say that a drill ends, or that news arrives.
@@ -90,6 +90,5 @@ Nor do they say that a drill ends, or that news arrives.
 - Reading the plan, and refusing a bad one.
 
 ## What's checked at run time
-The drill stops with a panic, and prints no account, if a retained function isn't back at the end,
-if time would pass while a worker is busy or would run backward, or if an index or a sum is out of
-range.
+The command fails, and prints no account, if a retained function isn't back at the end, if time
+would pass while a worker is busy or would run backward, or if an index or a sum is out of range.
