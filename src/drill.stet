@@ -20,20 +20,34 @@ pub type Outcome { pub readonly journal: Journal, pub readonly site: Standby }
       == (service(@site, rank) is :in_service)
   }
 
+// Whether the plan's own original has refused a write, within the plan's attempts.
+spec fn has_refused_a_write(plan: Plan, system_id: Int) -> Bool {
+  any SimulatedMainSite.cut_off(site, id, attempt) returned :write_refused {
+    id == system_id
+      and site.systems == plan.systems
+      and site.systems.get(id) is some(system)
+      and system.cutoff_faults.size < attempt <= plan.cutoff_attempts
+  }
+}
+
 pub fn run(plan: Plan) -> Outcome {
   claim if succeeds { identical(result.site.plan, plan) }
 
   // No cutoff is confirmed unless the plan's faults for it ran out within the plan's attempts.
-  claim before Confirmation.new(confirmed) {
-    any SimulatedMainSite.cut_off(site, id, attempt) returned :write_refused {
-      id == confirmed
-        and site.systems == plan.systems
-        and site.systems.get(id) is some(system)
-        and system.cutoff_faults.size < attempt <= plan.cutoff_attempts
-    }
+  claim before Confirmation.new(confirmed) { has_refused_a_write(plan, confirmed) }
+
+  // Nor is one reported, however its evidence was made.
+  claim before Tray.post(_, item) {
+    if item is :cutoff_confirmed(confirmation) { has_refused_a_write(plan, confirmation.system) }
   }
 
-  with DrillClock = Timekeeper(), Inbox = Tray {} {
+  // There's one site, so it can't be restarted by making another.
+  claim Standby.new.calls.size <= 1
+
+  // The site hears just what was taken from the tray, with nothing added or left out.
+  claim before Standby.hear(_, _, news) { last Tray.take_all returned taken and taken == news }
+
+  with DrillClock = Timekeeper(), Inbox = Tray() {
     with MainSite = SimulatedMainSite { systems: plan.systems } {
       // A job that had to wait for another to end would stop the clock, and so wait forever.
       queue.Queue<Job>.new(queue_size).feed_workers(

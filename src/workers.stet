@@ -9,12 +9,24 @@ pub type Job = cut_off(SystemId) | start_up(SystemId, since: Duration) | strike(
 
 pub shared port Inbox = Tray { post, take_all }
 
-pub data Tray { news: List<News> = [] }
+// Its field is private, so that other modules can only add news by posting it.
+pub type Tray { news: List<News> }
 
-pub fn Tray.post(edit self, item: News) { @news.push(item) }
+pub fn Tray.new() -> Tray { Tray { news: [] } }
+
+pub fn Tray.post(edit self, item: News) {
+  claim @news == old @news + [item]
+
+  @news.push(item)
+}
 
 // The news is sorted, so that nothing depends on which worker happened to post first.
-pub fn Tray.take_all(edit self) -> List<News> { replace(edit @news, []).sorted_by(reading_order) }
+pub fn Tray.take_all(edit self) -> List<News> {
+  // No news is made up, lost or kept to be read again.
+  claim is_permutation(result, old @news) and @news.is_empty()
+
+  replace(edit @news, []).sorted_by(reading_order)
+}
 
 // All the news of one cutoff comes from one worker, and stays in the order that it was posted.
 fn reading_order(news: News) -> (Int, Int) {

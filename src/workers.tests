@@ -2,7 +2,7 @@ import sim
 import tasks
 import ./samples { confirmation }
 
-with Inbox = Tray {}
+with Inbox = Tray()
 
 test "a cutoff is tried again until the original refuses a write" {
   MainSite.cut_off.answer_next(:unconfirmed(:still_writable))
