@@ -124,6 +124,12 @@ fn system_rows(outcome: Outcome) -> List<List<Text>> {
     row.size == 6 and row[0] == outcome.site.plan.systems[id].name
   }
 
+  // An original is shown as cut off just when there's evidence, even if it was never replaced.
+  claim every id, row in result {
+    (row[3] == "NOT CONFIRMED" and every event in events { not is_cutoff(event, id) })
+      or any cutoff in events { is_cutoff(cutoff, id) and row[3] == span(cutoff.at) }
+  }
+
   // Either the replacement never accepted writes, or the row has a true cutoff that came no later.
   claim every id, row in result {
     (row[4] == "never" and every event in events { not is_opening(event, id) })

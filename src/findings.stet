@@ -152,10 +152,12 @@ pub fn of_systems(outcome: Outcome) -> List<SystemFinding> {
   spec events = outcome.journal.events
   claim result.size == outcome.site.plan.systems.size
 
-  // The time of a cutoff is that of its evidence.
+  // A cutoff has a time just when there's evidence of it, and it's the time of that evidence.
   claim every id, finding in result {
     if finding.cut_off_at is some(at) {
       any event in events { is_cutoff(event, id) and event.at == at }
+    } else {
+      every event in events { not is_cutoff(event, id) }
     }
   }
 
