@@ -14,19 +14,11 @@ pub fn modeled(plan: Plan) -> List<Picture> {
   var pictures = List<Picture>(), running_since = Map<SystemId, Duration>()
   for minute in 0..=last_minute {
     now = 1m * minute
-    lost = plan.aftershocks.sum(shock => if shock.at <= now { shock.machines_lost } else { 0 })
-
     var wanted = Set<SystemId>(), retained = List<Int>()
     for rank, function in plan.functions {
       together = wanted.union(function.needs)
-      is_hopeless = function.needs.any(id => {
-        system = plan.systems[id]
-        system.cutoff_faults.size >= plan.cutoff_attempts
-          and system.cutoff_time * plan.cutoff_attempts <= now
-      })
-
-      if not is_hopeless
-          and together.keys().sum(id => plan.systems[id].machines) <= max(plan.machines - lost, 0) {
+      if not is_hopeless(plan, function, now)
+          and machines_of(plan, together) <= machines_left(plan, now) {
         wanted = together
         retained.push(rank)
       }
@@ -48,6 +40,113 @@ pub fn modeled(plan: Plan) -> List<Picture> {
   }
 
   pictures
+}
+
+fn machines_left(plan: Plan, now: Duration) -> Int {
+  lost = plan.aftershocks.sum(shock => if shock.at <= now { shock.machines_lost } else { 0 })
+  max(plan.machines - lost, 0)
+}
+
+fn is_hopeless(plan: Plan, function: Function, now: Duration) -> Bool {
+  function.needs.any(id => {
+    system = plan.systems[id]
+    system.cutoff_faults.size >= plan.cutoff_attempts
+      and system.cutoff_time * plan.cutoff_attempts <= now
+  })
+}
+
+// The time and the words of every line of the timeline, in no particular order.
+pub fn modeled_timeline(plan: Plan) -> List<(Text, Text)> {
+  lines = aftershock_lines(plan) + cutoff_lines(plan) + site_lines(plan)
+  lines.map(((at, words)) => (clock_text(at), words))
+}
+
+fn aftershock_lines(plan: Plan) -> List<(Duration, Text)> {
+  Set.of(plan.aftershocks.map(shock => shock.at)).map(at => {
+    left = machines_left(plan, at)
+    (at, "AFTERSHOCK: {machines_text(machines_left(plan, at - 1m) - left)} lost, {left} left")
+  })
+}
+
+fn cutoff_lines(plan: Plan) -> List<(Duration, Text)> {
+  var lines = List<(Duration, Text)>()
+  for system in plan.systems {
+    for attempt in 1..=plan.cutoff_attempts {
+      at = system.cutoff_time * attempt
+      fault = system.cutoff_faults.get(attempt - 1) else {
+        lines.push((at, "{system.name}: original refused a test write, cutoff confirmed"))
+        break
+      }
+
+      words = if fault is :no_answer { "got no answer" } else { "left the original writable" }
+      lines.push((at, "{system.name}: cutoff attempt {attempt} {words}"))
+      if attempt == plan.cutoff_attempts {
+        lines.push((at, "{system.name}: cutoff given up, original may still be writing"))
+      }
+    }
+  }
+
+  lines
+}
+
+// Has a line for each time that something new is said of a function or a replacement.
+data Changes { lines: List<(Duration, Text)> = [], latest: Map<Text, Text> = Map() }
+
+fn Changes.say(edit self, at: Duration, name: Str, words: Str, detail: Str = "") {
+  if @latest.get(name) is some(said) and said == words { return }
+  @latest[name] = words
+  @lines.push((at, "{name}: {words}{detail}"))
+}
+
+fn site_lines(plan: Plan) -> List<(Duration, Text)> {
+  var changes = Changes {}, running_since = Map<SystemId, Duration>()
+  pictures = modeled(plan)
+
+  // Minute -1 stands for the first choice, which is made at 0s but before any news.
+  for minute in -1..=last_minute {
+    now = 1m * minute
+    at = max(now, 0s)
+    picture = pictures.get(minute) else Picture {}
+
+    var wanted = Set<SystemId>()
+    for rank, function in plan.functions {
+      needed = machines_of(plan, function.needs.difference(wanted))
+      free = machines_left(plan, now) - machines_of(plan, wanted)
+      if is_hopeless(plan, function, now) {
+        changes.say(at, function.name, "given up, as it needs a system that couldn't be cut off")
+      } else if needed > free {
+        changes.say(at, function.name, "given up, ", no_room_text(needed, free))
+      } else {
+        wanted.add_all(function.needs)
+        is_back = picture.functions.has(rank)
+        if not is_back or function.needs.any(id => not running_since.has(id)) {
+          changes.say(at, function.name, "chosen for recovery")
+        }
+
+        if is_back { changes.say(at, function.name, "BACK IN SERVICE") }
+      }
+    }
+
+    for id, system in plan.systems {
+      if not wanted.has(id) {
+        if running_since.swap_remove(id) is not none {
+          changes.say(at, system.name, "replacement stopped")
+        }
+
+        continue
+      }
+
+      if not running_since.has(id) { changes.say(at, system.name, "replacement starting") }
+      is_ready = running_since.get_or_insert(id, at) + system.startup_time <= now
+      if picture.systems.has(id) {
+        changes.say(at, system.name, "replacement accepts writes")
+      } else if is_ready {
+        changes.say(at, system.name, "replacement ready, read-only until the cutoff is confirmed")
+      }
+    }
+  }
+
+  changes.lines
 }
 
 // The whole of the account. Only the padding of its tables is left to a library.
@@ -117,9 +216,15 @@ fn reason_to_stay_down(plan: Plan, function: Function, running: Set<SystemId>, f
   }
 
   needed = machines_of(plan, function.needs.difference(running))
-  if needed <= free { return none }
-  noun = if needed == 1 { "machine" } else { "machines" }
-  "no room (it needs {needed} {noun}, with {free} left after higher functions)"
+  if needed <= free { none } else { no_room_text(needed, free) }
+}
+
+fn no_room_text(needed: Int, free: Int) -> Text {
+  "no room (it needs {machines_text(needed)}, with {free} left after higher functions)"
+}
+
+fn machines_text(count: Int) -> Text {
+  if count == 1 { "1 machine" } else { "{count} machines" }
 }
 
 fn system_table(plan: Plan, pictures: [Picture]) -> Text {

@@ -1,5 +1,6 @@
+import ./model { modeled_timeline }
 import ./plan { Aftershock }
-import ./samples { simple_plan }
+import ./samples { Sketch, crowded_sketch, simple_plan }
 
 test "the timeline tells every kind of event" {
   var plan = simple_plan(2, [2, 1], [[0], [1]])
@@ -29,4 +30,15 @@ test "the timeline tells every kind of event" {
      1h    s1: replacement stopped
 
     """
+}
+
+test "the timeline has just the model's lines" (drawn: Sketch, seed: u64) {
+  plan = each(drawn, crowded_sketch(seed)).plan()
+  body = write(drill.run(plan)).trim_prefix("\nTimeline\n--------\n")
+  printed = body.lines().map(line => {
+    (at, some(words)) = line.trim().cut(' ') else panic("each line has a time and some words")
+    (copy at, copy words.trim())
+  })
+
+  expect printed.sorted() == modeled_timeline(plan).sorted()
 }
