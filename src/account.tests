@@ -5,6 +5,14 @@ import ./samples { crowded_sketch, simple_plan }
 expect [0s, 1500ms, 10m, 70s, 2h, 100m, 1h + 5s].map(length => span(length))
   == ["0s", "1.5s", "10m", "1m10s", "2h", "1h40m", "1h0m5s"]
 
+test "a printed time reads back as the same time" (hours: u32, fraction: u16) {
+  length = 1h * each(0, Int(hours))
+    + 1m * each(0, 1, 10)
+    + 1s * each(0, 1, 10)
+    + 1us * each(0, Int(fraction))
+  expect time.parse_duration(span(length)) == length
+}
+
 test "the account has each return, each reason and each cutoff" {
   var plan = simple_plan(4, [3, 1, 0, 0], [[0], [1], [2], [3]])
   plan.systems[1].copy_age = 15m

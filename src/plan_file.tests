@@ -59,6 +59,24 @@ test "a value that's out of range is refused" {
   }
 }
 
+// Its slowest cutoff and its slowest startup take 36,000 years between them.
+fn long_plan(copy_age: Duration) -> Text {
+  `{"machines": 1, "systems": [`
+    + `{"name": "a", "machines": 1, "startup": "1s", "cutoff": "10000y", "copy_age": "0s",`
+    + `"cutoff_faults": ["no_answer", "no_answer"]},`
+    + `{"name": "b", "machines": 1, "startup": "6000y", "cutoff": "1s", "copy_age": "`
+    + time.format_duration(copy_age)
+    + `"}], "functions": []}`
+}
+
+test "a plan's times may add up to just under the clock's limit" {
+  rest = 1us * (1 << 60) - 24h * 365 * 36_000
+  expect parse(long_plan(rest - 1us)).systems[1].copy_age == rest - 1us
+  expect parse(long_plan(rest)) fails InvalidPlan {
+    message: "the times add up to more than the clock's 36,000 years",
+  }
+}
+
 test "a misspelled field isn't ignored" {
   expect refusal("aftershocks", "aftershock").contains("aftershock")
 }
