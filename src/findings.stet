@@ -55,7 +55,7 @@ pub spec fn is_oldest_copy(age: Duration, plan: Plan, rank: Int) -> Bool {
   function = plan.functions.get(rank) else return false
   ids = function.needs.keys()
   (every id in ids { plan.systems[id].copy_age <= age })
-    and (ids.is_empty() or any id in ids { plan.systems[id].copy_age == age })
+    and any id in ids { plan.systems[id].copy_age == age }
 }
 
 pub fn of_functions(outcome: Outcome) -> List<FunctionFinding> {
@@ -94,7 +94,8 @@ pub fn of_functions(outcome: Outcome) -> List<FunctionFinding> {
 fn oldest_copy(plan: Plan, rank: Size) -> Duration {
   claim is_oldest_copy(result, plan, rank)
 
-  plan.functions[rank].needs.keys().map(id => plan.systems[id].copy_age).max() else 0s
+  ages = plan.functions[rank].needs.keys().map(id => plan.systems[id].copy_age)
+  ages.max() else panic("a plan is refused if a function needs no system")
 }
 
 // `data_lost` and the result have an entry for each function.
