@@ -24,11 +24,12 @@ Part of that account:
     Loan servicing: no room (it needs 3 machines, with 1 left after higher functions)
 
 *Data lost* is how old the function's oldest copy was when the earthquake struck, and *Data age* is
-how old it was when the function returned. A table of systems then sets the time of each cutoff
-beside the time that its replacement first accepted writes.
+how old it was when the function returned. The machines that a function "needs" leave out any system
+that higher functions already keep running, as they do Loan servicing's ledger. A table of systems
+then sets the time of each cutoff beside the time that its replacement first accepted writes.
 
 The exit code is 0 if the drill ran, whatever it found, 2 for a bad plan or command line, and 1 if
-the drill or its account couldn't be finished.
+the drill or its account couldn't be finished. A bug that's caught at run time may give 101 instead.
 
 ## The plan
 A plan is a JSON file, or `-` for standard input. Times are written as `90s`, `1h30m` or `2d`.
@@ -46,16 +47,17 @@ Deadlines and aftershocks are counted from the earthquake.
 An attempt orders the original cut off, and then tries a write through it. Only a refused write
 confirms the cutoff.
 
-Time grows with the number of systems times the number of instants at which something happens. A
-plan of 10,000 systems, each with its own times, takes 2 to 10 seconds.
+Time grows with the number of systems times the number of instants at which something happens. If
+each system has its own times, 1,000 take under 0.1 seconds, 10,000 take 2 to 10, and 20,000 take
+about 30.
 
 ## What's proved
 For every plan, and whatever news reaches the standby site in whatever order:
 - **A replacement never accepts writes until the original is confirmed cut off.** The site opens one
-  only while it holds evidence that that very original refused a write. Only `src/cutoff.stet` can
-  make such evidence, and it does so only after the plan's simulated original has run out of faults
-  within the plan's attempts. In the rows of the account's table of systems, each time of first
-  writes has a time of cutoff beside it that's no later.
+  only while it holds evidence that that very original refused a write. It hears only the news that
+  was posted, and such evidence is posted only after the plan's simulated original has run out of
+  faults within the plan's attempts. The rows of the account's table of systems show a cutoff just
+  when the journal has its evidence, and each time of first writes has one beside it that's no later.
 - **A shared system stays up while any retained function needs it.** A system is off just when no
   retained function needs it. Until then it's never stopped or started afresh, whether it's
   starting, read-only or accepting writes.
@@ -75,7 +77,9 @@ For every plan, and whatever news reaches the standby site in whatever order:
 - What the command prints of a drill begins with the account of the very plan that it read.
 
 The proofs stop at the findings and at those rows, and don't cover the text that's made from them.
-Nor do they say that a drill ends, or that news arrives.
+Nor do they say that a drill ends, or that news arrives. Only `src/cutoff.stet` can make evidence of
+a cutoff. False evidence from there can't be posted as news, but a new way for evidence to reach the
+site would need a claim of its own.
 
 ## What's only tested
 - That a drill ends, that each worker's news reaches the site once and on time, and so the time of
@@ -85,8 +89,9 @@ Nor do they say that a drill ends, or that news arrives.
   from JSON by the command itself, and some so crowded that functions are given up and come back.
 - That the order in which tasks run changes neither the account nor the timeline. Some orders are
   tried for each generated plan.
-- That no line of the timeline has a function back without all its systems, and the timeline's
-  wording.
+- The timeline. The time and words of each line are compared with the model's on generated plans,
+  and no line has a function back without all its systems.
+- That each printed time reads back as the same time.
 - Reading the plan, and refusing a bad one.
 
 ## What's checked at run time
