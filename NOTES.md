@@ -1,20 +1,7 @@
 # Notes
 
 ## Open questions about the spec
-- **Which machines does an aftershock take?** Here the site is one pool of like machines, and an
-  aftershock shrinks the pool. Retained systems carry on without a break on those that are left. If
-  it should destroy particular machines, and what runs on them, rule 2 needs an exception.
-- **May a lesser function use room that a greater one can't?** Here it may. A function that wouldn't
-  fit even with every lesser one gone stays down, and doesn't hold up those below it.
-- **From when is the age of data counted?** The account gives both readings: how long before the
-  earthquake a function's oldest copy was made, and how old that copy was when the function returned.
-- **Does data stop aging once its replacement accepts writes?** Here it doesn't. If a shared ledger's
-  copy is 4h old and it has been live since 10m, a function that joins it at 10h is still given a
-  data age of 14h. The alternative is to count each copy's age only until it first accepts writes.
-- **What if a cutoff is never confirmed?** Here the drill gives up after the plan's number of
-  attempts, and the functions that need the system stay down. Nobody can override that.
-- **How large can a plan be?** The whole site is looked at again at each instant, which is quick for
-  a few thousand systems (README.md has timings). Tens of thousands would need it to track changes.
+None.
 
 ## Rules that must always hold
 1. A replacement never accepts writes until the original is confirmed cut off. Silence confirms
@@ -26,12 +13,34 @@
 5. The account calls a function back only while every system that it needs accepts writes, and gives
    a true reason for each that stayed down.
 6. The same plan always gives the same account, in whatever order the concurrent work happens to run.
+7. A replacement is never starting, read-only or accepting writes unless every system that it depends
+   on accepts writes.
+8. Every step given for a late function really happened at that time, and the last is at its last
+   return.
+
+In every rule, a function needs the systems that it lists and all that they depend on, however
+indirectly.
 
 ## Other rules
+- The site is one pool of like machines, and an aftershock shrinks the pool. Retained systems carry
+  on without a break on those that are left.
+- A lesser function may use room that a greater one can't.
+- Both ages of a function's data are shown: at the earthquake, and at its return. Data ages until the
+  function returns, even if a system that it shares accepted writes earlier.
+- An unconfirmed cutoff is never overridden. The functions that need the system stay down.
+- A few thousand systems is large enough, and a chain of 5,000 has to work.
 - Every original's cutoff begins at the earthquake, even if no retained function needs the system.
   A failed attempt is followed at once by the next.
-- A replacement starts while its cutoff is under way. It takes its machines from the start, and
-  frees them at once when it's stopped.
+- A replacement takes its machines as soon as a retained function needs it, and frees them at once
+  when it's stopped. Its startup begins the moment that all it depends on accept writes, even if its
+  own cutoff is still under way.
+- A replacement that has to wait gets one line in the timeline, naming the direct dependencies that
+  don't yet accept writes. It gets that line even if their startups take 0s.
+- Replacements that change together are listed in the order of `systems`, except that a start or a
+  wait comes after its dependencies' writes. So of two that stop together, the dependency may be
+  listed first.
+- A reason for staying down names the function's listed systems first, in its own order, and then
+  the others in the order of `systems`.
 - The functions are chosen again after each aftershock and each cutoff that's given up. So one that
   was left out can be brought in later, even at the cost of a lesser one that's already in service.
 - A replacement accepts writes as soon as both its startup has finished and its cutoff is confirmed.
@@ -47,4 +56,5 @@
 - A deadline never affects the choice: a function that will be late is still recovered.
 - Names are matched regardless of case and of spaces at either end.
 - A function has to need at least one system.
-- A plan is refused if it has an unknown field, or totals too large to count.
+- A plan is refused if it has an unknown field or name, a loop of dependencies, or totals too large
+  to count, such as the startups along a chain. That goes even for systems that nothing needs.
