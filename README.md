@@ -41,6 +41,7 @@ Deadlines and aftershocks are counted from the earthquake.
 | `cutoff_attempts` | How many times a cutoff is tried before it's given up. Optional, and 3 by default |
 | `systems` | Each has a `name`, the `machines` that it takes, its replacement's `startup` time, the time of one `cutoff` attempt, and the `copy_age` of the standby's data at the earthquake |
 | `systems[].cutoff_faults` | Optional. What goes wrong with the first attempts, in order: `"still_writable"` or `"no_answer"` |
+| `systems[].depends_on` | Optional. The systems that have to accept writes before this one's startup can begin. They may stand anywhere in `systems`, but mustn't form a loop |
 | `functions` | The most important first. Each has a `name`, the systems that it `needs` and a `deadline` |
 | `aftershocks` | Optional. Each has a time `at` and a number of `machines_lost` |
 

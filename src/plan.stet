@@ -17,6 +17,7 @@ pub data System {
   copy_age: Elapsed,  // How old the standby's copy of the data is when the earthquake strikes.
   cutoff_time: Elapsed,  // How long each attempt takes.
   cutoff_faults: List<CutoffFault> = [],  // One for each of the first attempts.
+  depends_on: List<SystemId> = [],  // Its direct dependencies, in the order of `Plan.systems`.
 }
 
 pub data Function { name: Text, needs: Set<SystemId>, deadline: Elapsed }
@@ -29,6 +30,9 @@ pub data Plan {
   functions: List<Function>,  // The most important comes first. A position here is a "rank".
   aftershocks: List<Aftershock>,
 }
-  where every function in functions {
-    every id in function.needs { id < systems.size }
-  }
+  where every system in systems {
+    every id in system.depends_on { id < systems.size }
+  },
+    every function in functions {
+      every id in function.needs { id < systems.size }
+    }

@@ -1,4 +1,5 @@
 // Reads a plan from JSON, and checks it.
+import graph
 import json { Json }
 import time
 import unicode
@@ -43,6 +44,7 @@ data SystemEntry {
   cutoff: Span,
   copy_age: Span,
   cutoff_faults: List<CutoffFault> = [],
+  depends_on: List<Name> = [],
 }
 
 data FunctionEntry { name: Name, needs: List<Name>, deadline: Span }
@@ -59,7 +61,7 @@ pub fn parse(source: [u8]) -> Plan {
   plan = Plan {
     machines: file.machines,
     cutoff_attempts: file.cutoff_attempts,
-    systems: file.systems.map(entry => entry.system()),
+    systems: file.systems.map(entry => entry.system(ids)),
     functions: file.functions.map(entry => entry.function(ids)),
     aftershocks: file.aftershocks.map(entry => Aftershock {
       at: entry.at.length,
@@ -67,7 +69,7 @@ pub fn parse(source: [u8]) -> Plan {
     }),
   }
 
-  check_totals(plan)
+  check_totals(plan, startup_order(plan.systems))
   plan
 }
 
@@ -80,7 +82,8 @@ fn check_unique(kind: Str, names: [Name]) {
   }
 }
 
-fn SystemEntry.system(self) -> System {
+fn SystemEntry.system(self, ids: Map<Text, SystemId>) -> System {
+  depends_on = find_systems(@depends_on, ids, "\"{@name}\" depends on")
   System {
     name: @name,
     machines: @machines,
@@ -88,6 +91,7 @@ fn SystemEntry.system(self) -> System {
     copy_age: @copy_age.length,
     cutoff_time: @cutoff.length,
     cutoff_faults: @cutoff_faults,
+    depends_on: depends_on.keys().sorted(),
   }
 }
 
@@ -96,23 +100,53 @@ fn FunctionEntry.function(self, ids: Map<Text, SystemId>) -> Function {
     fail InvalidPlan { message: "\"{@name}\" must need at least one system" }
   }
 
-  var needs = Set<SystemId>()
-  for need in @needs {
-    id = ids.get(unicode.name_key(need)) else fail InvalidPlan {
-      message: "\"{@name}\" needs \"{need}\", which isn't among the systems",
-    }
+  needs = find_systems(@needs, ids, "\"{@name}\" needs")
+  Function { name: @name, needs, deadline: @deadline.length }
+}
 
-    needs.add(id)
+// The message for an unknown name begins with `context`.
+fn find_systems(names: [Name], ids: Map<Text, SystemId>, context: Str) -> Set<SystemId> {
+  var found = Set<SystemId>()
+  for name in names {
+    id = ids.get(unicode.name_key(name))
+      else fail InvalidPlan { message: "{context} \"{name}\", which isn't among the systems" }
+
+    found.add(id)
   }
 
-  Function { name: @name, needs, deadline: @deadline.length }
+  found
+}
+
+// Every system, each after all that it depends on. It fails if there's a loop.
+fn startup_order(systems: [System]) -> List<SystemId> {
+  dependencies = graph.Graph.of(systems, (edges, system) => {
+    for id in system.depends_on { edges.add(id) }
+  })
+
+  order = dependencies.reverse_toposort() catch cycle {
+    names = cycle.nodes.map(id => "\"{systems[id].name}\"").join(", ")
+    fail InvalidPlan { message: "a loop of dependencies runs through {names}" }
+  }
+
+  order.map(id => SystemId(id))
+}
+
+// The longest that the startups along any one chain of dependencies take.
+fn slowest_chain(systems: [System], order: [SystemId]) -> Duration {
+  var ready_after = List.filled(systems.size, 0s)
+  for id in order {
+    wait = systems[id].depends_on.map(dependency => ready_after[dependency]).max() else 0s
+    ready_after[id] = wait + systems[id].startup_time
+  }
+
+  ready_after.max() else 0s
 }
 
 // Sums of Durations stop at this length without a word, which would make the account's times wrong.
 const longest_duration = 1us * (1 << 60)
 
 // Refuses a plan whose machines or times are too large for the drill to add up.
-fn check_totals(plan: Plan) {
+fn check_totals(plan: Plan, order: [SystemId]) {
   if plan.systems.sum(system => i128(system.machines)) > Int.max_value() {
     fail InvalidPlan { message: "the systems take more machines than can be counted" }
   }
@@ -120,9 +154,9 @@ fn check_totals(plan: Plan) {
   last_aftershock = plan.aftershocks.map(shock => shock.at).max() else 0s
   last_cutoff =
     plan.systems.map(system => system.cutoff_time * (system.cutoff_faults.size + 1)).max() else 0s
-  slowest_startup = plan.systems.map(system => system.startup_time).max() else 0s
+  startups = slowest_chain(plan.systems, order)
   oldest_copy = plan.systems.map(system => system.copy_age).max() else 0s
-  if oldest_copy + max(last_aftershock, last_cutoff) + slowest_startup >= longest_duration {
+  if oldest_copy + max(last_aftershock, last_cutoff) + startups >= longest_duration {
     fail InvalidPlan { message: "the times add up to more than the clock's 36,000 years" }
   }
 }

@@ -80,3 +80,42 @@ test "a plan's times may add up to just under the clock's limit" {
 test "a misspelled field isn't ignored" {
   expect refusal("aftershocks", "aftershock").contains("aftershock")
 }
+
+// A plan with no functions. Each system is given as its name and the JSON of its dependencies.
+fn linked_plan(systems: [(Str, Str)], startup: Str = "1m") -> Text {
+  entries = systems.map(((name, depends_on)) => {
+    `{"machines": 1, "cutoff": "0s", "copy_age": "0s", `
+      + "\"name\": \"{name}\", \"startup\": \"{startup}\", \"depends_on\": [{depends_on}]}"
+  })
+
+  `{"machines": 1, "functions": [], "systems": [` + entries.join(", ") + "]}"
+}
+
+test "dependencies are matched like needs, may stand anywhere, and count once" {
+  plan = parse(linked_plan([("a", ""), ("b", `"C", " a ", "c"`), ("c", `"a"`)]))
+  expect plan.systems.map(system => system.depends_on) == [[], [0, 2], [0]]
+}
+
+test "an unknown dependency is refused by name" {
+  expect parse(linked_plan([("ledger", `"vault"`)])) fails InvalidPlan {
+    message: `"ledger" depends on "vault", which isn't among the systems`,
+  }
+}
+
+test "a loop is refused though nothing needs it, and just its own systems are named" {
+  expect parse(linked_plan([("a", `"b"`), ("b", `"B"`)])) fails InvalidPlan {
+    message: `a loop of dependencies runs through "b"`,
+  }
+
+  source = linked_plan([("a", `"c"`), ("b", ""), ("c", `"b", "e"`), ("d", `"c"`), ("e", `"d"`)])
+  expect parse(source) fails InvalidPlan {
+    message: `a loop of dependencies runs through "c", "e", "d"`,
+  }
+}
+
+test "startups count against the clock's limit along a chain, and not side by side" {
+  expect parse(linked_plan([("a", `"b", "c"`), ("b", ""), ("c", "")], "15000y")).systems.size == 3
+  expect parse(linked_plan([("a", `"c"`), ("b", ""), ("c", `"b"`)], "15000y")) fails InvalidPlan {
+    message: "the times add up to more than the clock's 36,000 years",
+  }
+}
