@@ -1,6 +1,6 @@
 import ./model { modeled_account }
 import ./plan { Aftershock }
-import ./samples { crowded_sketch, simple_plan }
+import ./samples { crowded_sketch, linked_sketch, simple_plan }
 
 expect [0s, 1500ms, 10m, 70s, 2h, 100m, 1h + 5s].map(length => span(length))
   == ["0s", "1.5s", "10m", "1m10s", "2h", "1h40m", "1h0m5s"]
@@ -49,9 +49,11 @@ test "the account has each return, each reason and each cutoff" {
 }
 
 test "the accounts of crowded drills match the model" {
+  is_linked = each(false, true)
   var found = List<FunctionFinding>()
   for seed in 0..300 {
-    plan = crowded_sketch(u64(seed)).plan()
+    sketch = if is_linked { linked_sketch(u64(seed)) } else { crowded_sketch(u64(seed)) }
+    plan = sketch.plan()
     outcome = drill.run(plan)
     expect write(outcome) == modeled_account(plan)
     found.append(findings.of_functions(outcome))

@@ -1,13 +1,27 @@
 // What a sketch's drill should do and print, worked out from the plan alone. It must share no code
 // with the drill, or one slip would change both.
 import unicode
-import ./plan { Function, Plan, SystemId }
+import ./plan { Function, Plan, System, SystemId }
 
 // What accepts writes, and what's in service.
 pub data Picture { systems: Set<Int> = Set(), functions: Set<Int> = Set() }
 
 // No sketch has anything left to do by then.
 pub const last_minute = 30
+
+// The listed systems, and then each other system that one of them leads to.
+pub fn modeled_needs(systems: [System], listed: [SystemId]) -> Set<SystemId> {
+  var needs = Set.of(listed)
+  for id in 0..systems.size {
+    if listed.any(start => leads_to(systems, start, id)) { needs.add(id) }
+  }
+
+  needs
+}
+
+fn leads_to(systems: [System], from: SystemId, to: SystemId) -> Bool {
+  from == to or systems[from].depends_on.any(next => leads_to(systems, next, to))
+}
 
 // A plain model with no tasks and no news, which works out each minute from the plan.
 pub fn modeled(plan: Plan) -> List<Picture> {

@@ -5,6 +5,7 @@ import time
 import unicode
 import ./plan {
   Aftershock, Attempts, CutoffFault, Elapsed, Function, Machines, Plan, System, SystemId,
+  with_dependencies,
 }
 
 pub data InvalidPlan { message: Text }
@@ -58,18 +59,20 @@ pub fn parse(source: [u8]) -> Plan {
   var ids = Map<Text, SystemId>()
   for id, entry in file.systems { ids[unicode.name_key(entry.name)] = id }
 
+  systems = file.systems.map(entry => entry.system(ids))
+  order = startup_order(systems)
   plan = Plan {
     machines: file.machines,
     cutoff_attempts: file.cutoff_attempts,
-    systems: file.systems.map(entry => entry.system(ids)),
-    functions: file.functions.map(entry => entry.function(ids)),
+    systems,
+    functions: file.functions.map(entry => entry.function(ids, systems)),
     aftershocks: file.aftershocks.map(entry => Aftershock {
       at: entry.at.length,
       machines_lost: entry.machines_lost,
     }),
   }
 
-  check_totals(plan, startup_order(plan.systems))
+  check_totals(plan, order)
   plan
 }
 
@@ -95,13 +98,14 @@ fn SystemEntry.system(self, ids: Map<Text, SystemId>) -> System {
   }
 }
 
-fn FunctionEntry.function(self, ids: Map<Text, SystemId>) -> Function {
+fn FunctionEntry.function(self, ids: Map<Text, SystemId>, systems: [System]) -> Function {
   if @needs.is_empty() {
     fail InvalidPlan { message: "\"{@name}\" must need at least one system" }
   }
 
-  needs = find_systems(@needs, ids, "\"{@name}\" needs")
-  Function { name: @name, needs, deadline: @deadline.length }
+  listed = find_systems(@needs, ids, "\"{@name}\" needs")
+  needs = with_dependencies(systems, listed)
+  Function { name: @name, listed, needs, deadline: @deadline.length }
 }
 
 // The message for an unknown name begins with `context`.

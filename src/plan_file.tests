@@ -1,3 +1,5 @@
+import ./samples { Sketch, linked_sketch }
+
 const example = `{"machines": 4,`
   + `"systems": [`
   + `{"name": "ledger", "machines": 3, "startup": "1h30m", "cutoff": "2m", "copy_age": "45s"},`
@@ -30,8 +32,8 @@ test "a plan is read with its names resolved" {
       },
     ],
     functions: [
-      Function { name: "Cash", needs: Set.of([0, 1]), deadline: 2h },
-      Function { name: "Loans", needs: Set.of([0]), deadline: 8h },
+      Function { name: "Cash", listed: Set.of([0, 1]), needs: Set.of([0, 1]), deadline: 2h },
+      Function { name: "Loans", listed: Set.of([0]), needs: Set.of([0]), deadline: 8h },
     ],
     aftershocks: [Aftershock { at: 3h, machines_lost: 2 }],
   }
@@ -118,4 +120,12 @@ test "startups count against the clock's limit along a chain, and not side by si
   expect parse(linked_plan([("a", `"c"`), ("b", ""), ("c", `"b"`)], "15000y")) fails InvalidPlan {
     message: "the times add up to more than the clock's 36,000 years",
   }
+}
+
+test "a function needs what the model says, in the same order" (drawn: Sketch, seed: u64) {
+  sketch = each(drawn, linked_sketch(seed))
+  plan = parse(sketch.json())
+  expect plan == sketch.plan()
+  expect plan.functions.map(function => function.needs.keys())
+    == sketch.plan().functions.map(function => function.needs.keys())
 }

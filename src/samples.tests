@@ -2,28 +2,34 @@
 import random
 import ./cutoff { Confirmation }
 import ./main_site { MainSite }
+import ./model { modeled_needs }
 import ./plan { Aftershock, Attempts, CutoffFault, Function, Machines, Plan, System, SystemId }
 
 // Systems s0, s1… of these sizes, and functions f0, f1… with these needs. A cutoff takes 5 minutes,
 // a startup takes 10, and each deadline is an hour.
-pub fn simple_plan(machines: Machines, sizes: [Machines], needs: [List<SystemId>]) -> Plan {
-  Plan {
-    machines,
-    cutoff_attempts: 2,
-    systems: List.filled_by(sizes.size, id => System {
-      name: "s{id}",
-      machines: sizes[id],
-      startup_time: 10m,
-      copy_age: 0s,
-      cutoff_time: 5m,
-    }),
-    functions: List.filled_by(needs.size, rank => Function {
-      name: "f{rank}",
-      needs: Set.of(needs[rank]),
-      deadline: 1h,
-    }),
-    aftershocks: [],
-  }
+pub fn simple_plan(
+  machines: Machines,
+  sizes: [Machines],
+  needs: [List<SystemId>],
+  depends_on: [List<SystemId>] = [],
+) -> Plan {
+  systems = List.filled_by(sizes.size, id => System {
+    name: "s{id}",
+    machines: sizes[id],
+    startup_time: 10m,
+    copy_age: 0s,
+    cutoff_time: 5m,
+    depends_on: depends_on.get(id) else [],
+  })
+
+  functions = List.filled_by(needs.size, rank => Function {
+    name: "f{rank}",
+    listed: Set.of(needs[rank]),
+    needs: modeled_needs(systems, needs[rank]),
+    deadline: 1h,
+  })
+
+  Plan { machines, cutoff_attempts: 2, systems, functions, aftershocks: [] }
 }
 
 type RefusingSite {}
@@ -53,6 +59,8 @@ pub data SystemSketch {
   cutoff: Few,
   age: Few,
   faults: Short<CutoffFault>,
+  layer: Few = 0,
+  links: Short<Few> = [],  // It depends on those that are in a lower layer, so there's no loop.
 }
 
 pub data FunctionSketch { needs: [Few; 3], deadline: Room }
@@ -102,22 +110,46 @@ fn crowded_system(edit rng: random.Rng) -> SystemSketch {
   }
 }
 
+// A crowded site whose systems depend on each other, with a little more room for what they add.
+pub fn linked_sketch(seed: u64) -> Sketch {
+  var sketch = crowded_sketch(seed), rng = random.new(~seed)
+  sketch.machines += rng.below(5)
+  for edit system in sketch.systems {
+    system.layer = rng.below(5)
+    system.links = List.filled_by(rng.below(6), _ => rng.below(5))
+  }
+
+  sketch
+}
+
+fn Sketch.dependencies(self, id: Int) -> List<SystemId> {
+  lower = @systems[id].links.filter(other => @systems[other].layer < @systems[id].layer)
+  lower.map(other => SystemId(other))
+}
+
 pub fn Sketch.plan(self) -> Plan {
+  systems = List.filled_by(@systems.size, id => System {
+    name: "s{id}",
+    machines: @systems[id].machines,
+    startup_time: 1m * @systems[id].startup,
+    copy_age: 1m * @systems[id].age,
+    cutoff_time: 1m * @systems[id].cutoff,
+    cutoff_faults: @systems[id].faults,
+    depends_on: Set.of(@dependencies(id)).keys().sorted(),
+  })
+
   Plan {
     machines: @machines,
     cutoff_attempts: @retries + 1,
-    systems: List.filled_by(@systems.size, id => System {
-      name: "s{id}",
-      machines: @systems[id].machines,
-      startup_time: 1m * @systems[id].startup,
-      copy_age: 1m * @systems[id].age,
-      cutoff_time: 1m * @systems[id].cutoff,
-      cutoff_faults: @systems[id].faults,
-    }),
-    functions: List.filled_by(@functions.size, rank => Function {
-      name: "f{rank}",
-      needs: Set.of(@functions[rank].needs.map(id => SystemId(id))),
-      deadline: 1m * @functions[rank].deadline,
+    systems,
+    functions: List.filled_by(@functions.size, rank => {
+      listed = @functions[rank].needs.map(id => SystemId(id))
+      Function {
+        name: "f{rank}",
+        listed: Set.of(listed),
+        needs: modeled_needs(systems, listed),
+        deadline: 1m * @functions[rank].deadline,
+      }
     }),
     aftershocks: @aftershocks.map(shock => Aftershock {
       at: 1m * shock.at,
@@ -131,9 +163,10 @@ pub fn Sketch.json(self) -> Text {
   systems = List.filled_by(@systems.size, id => {
     system = @systems[id]
     faults = system.faults.map(fault => "\"{fault.name}\"").join(", ")
+    depends_on = @dependencies(id).map(other => "\"s{other}\"").join(", ")
     "\{\"name\": \"s{id}\", \"machines\": {system.machines}, \"startup\": \"{system.startup}m\", "
       + "\"cutoff\": \"{system.cutoff}m\", \"copy_age\": \"{system.age}m\", "
-      + "\"cutoff_faults\": [{faults}]}"
+      + "\"cutoff_faults\": [{faults}], \"depends_on\": [{depends_on}]}"
   })
 
   functions = List.filled_by(@functions.size, rank => {
