@@ -132,3 +132,20 @@ test "at no line of the timeline is a function back without all its systems" (
     }
   }
 }
+
+test "nothing runs without the writes of all that it depends on" (drawn: Sketch, seed: u64) {
+  plan = each(drawn, linked_sketch(seed)).plan()
+  events = run(plan).journal.events
+  var picture = Picture {}, running = Set<Int>()
+  for at, event in events {
+    picture.apply(event.change)
+    :replacement(id, state) = event.change else continue
+    if state is :off | :waiting { _ = running.swap_remove(id) } else { _ = running.add(id) }
+
+    // Replacements that stop together are listed one after another.
+    if state is :off and events.get(at + 1)?.change is some(:replacement(_, :off)) { continue }
+    for system in running {
+      expect plan.systems[system].depends_on.all(dependency => picture.systems.has(dependency))
+    }
+  }
+}

@@ -103,7 +103,8 @@ pub fn Journal.new(plan: Plan) -> Journal {
 }
 
 // Notes what has changed now that the site has heard this news. A cutoff is noted before the writes
-// that it allows, and a function is given up before its systems stop.
+// that it allows, those before the starts that they allow, and a function is given up before its
+// systems stop.
 pub fn Journal.note(edit self, now: Duration, news: [News], site: Standby) {
   require @time <= now
 
@@ -129,6 +130,7 @@ pub fn Journal.note(edit self, now: Duration, news: [News], site: Standby) {
   @note_replacements(site, state => state is :off)
   @note_functions(site, state => state is :recovering)
   @note_replacements(site, state => state is not :off)
+  @note_replacements(site, state => state is :waiting | :starting(_))  // Any that were held back.
   @note_functions(site, state => state is :in_service)
   prove every rank in 0..site.plan.functions.size {
     (@services[rank] is some(:in_service)) == (service(site, rank) is :in_service)
@@ -176,8 +178,18 @@ fn Journal.note_replacements(edit self, site: Standby, is_due: fn(Replacement) -
   claim @originals == old @originals and @services == old @services
 
   for id, state in site.status.replacements {
-    if state != @replacements[id] and is_due(state) { @add(:replacement(id, state)) }
+    if state != @replacements[id] and is_due(state) and not @is_held_back(site, id) {
+      @add(:replacement(id, state))
+    }
   }
+}
+
+// A start or a wait isn't noted ahead of the writes of a system that it depends on.
+fn Journal.is_held_back(self, site: Standby, id: SystemId) -> Bool {
+  states = site.status.replacements
+  states[id] is :waiting | :starting(_) and site.plan.systems[id].depends_on.any(dependency => {
+    states[dependency] is :writable and @replacements[dependency] is not :writable
+  })
 }
 
 fn Journal.note_functions(edit self, site: Standby, is_due: fn(Service) -> Bool) {

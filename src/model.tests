@@ -7,7 +7,7 @@ import ./plan { Function, Plan, System, SystemId }
 pub data Picture { systems: Set<Int> = Set(), functions: Set<Int> = Set() }
 
 // No sketch has anything left to do by then.
-pub const last_minute = 30
+pub const last_minute = 45
 
 // The listed systems, and then each other system that one of them leads to.
 pub fn modeled_needs(systems: [System], listed: [SystemId]) -> Set<SystemId> {
@@ -25,7 +25,7 @@ fn leads_to(systems: [System], from: SystemId, to: SystemId) -> Bool {
 
 // A plain model with no tasks and no news, which works out each minute from the plan.
 pub fn modeled(plan: Plan) -> List<Picture> {
-  var pictures = List<Picture>(), running_since = Map<SystemId, Duration>()
+  var pictures = List<Picture>(), began = Map<SystemId, Duration>()
   for minute in 0..=last_minute {
     now = 1m * minute
     var wanted = Set<SystemId>(), retained = List<Int>()
@@ -39,11 +39,14 @@ pub fn modeled(plan: Plan) -> List<Picture> {
     }
 
     var picture = Picture {}
-    running_since.retain((id, _) => wanted.has(id))
-    for id in wanted {
+    began.retain((id, _) => wanted.has(id))
+
+    // A system leads to more systems than any that it depends on, so it comes after those.
+    for id in wanted.keys().sorted_by(id => modeled_needs(plan.systems, [id]).size) {
       system = plan.systems[id]
+      if system.depends_on.any(other => not picture.systems.has(other)) { continue }
       faults = system.cutoff_faults.size
-      is_started = running_since.get_or_insert(id, now) + system.startup_time <= now
+      is_started = began.get_or_insert(id, now) + system.startup_time <= now
       is_cut_off = faults < plan.cutoff_attempts and system.cutoff_time * (faults + 1) <= now
       if is_started and is_cut_off { picture.systems.add(id) }
     }
@@ -113,7 +116,7 @@ fn Changes.say(edit self, at: Duration, name: Str, words: Str, detail: Str = "")
 }
 
 fn site_lines(plan: Plan) -> List<(Duration, Text)> {
-  var changes = Changes {}, running_since = Map<SystemId, Duration>()
+  var changes = Changes {}, placed = Set<SystemId>(), began = Map<SystemId, Duration>()
   pictures = modeled(plan)
 
   // Minute -1 stands for the first choice, which is made at 0s but before any news.
@@ -133,7 +136,7 @@ fn site_lines(plan: Plan) -> List<(Duration, Text)> {
       } else {
         wanted.add_all(function.needs)
         is_back = picture.functions.has(rank)
-        if not is_back or function.needs.any(id => not running_since.has(id)) {
+        if not is_back or function.needs.any(id => not placed.has(id)) {
           changes.say(at, function.name, "chosen for recovery")
         }
 
@@ -141,17 +144,24 @@ fn site_lines(plan: Plan) -> List<(Duration, Text)> {
       }
     }
 
+    // When machines are given out, a startup that begins this minute has yet to finish.
+    up_already = picture.systems.filter(id => began.has(id))
     for id, system in plan.systems {
       if not wanted.has(id) {
-        if running_since.swap_remove(id) is not none {
-          changes.say(at, system.name, "replacement stopped")
-        }
-
+        if placed.swap_remove(id) { changes.say(at, system.name, "replacement stopped") }
+        _ = began.swap_remove(id)
         continue
       }
 
-      if not running_since.has(id) { changes.say(at, system.name, "replacement starting") }
-      is_ready = running_since.get_or_insert(id, at) + system.startup_time <= now
+      awaited = system.depends_on.filter(other => not up_already.has(other))
+      if placed.add(id) and not awaited.is_empty() {
+        names = awaited.sorted().map(other => plan.systems[other].name).join(", ")
+        changes.say(at, system.name, "replacement waiting for {names}")
+      }
+
+      if system.depends_on.any(other => not picture.systems.has(other)) { continue }
+      if not began.has(id) { changes.say(at, system.name, "replacement starting") }
+      is_ready = began.get_or_insert(id, at) + system.startup_time <= now
       if picture.systems.has(id) {
         changes.say(at, system.name, "replacement accepts writes")
       } else if is_ready {

@@ -1,12 +1,14 @@
 // The state of the standby site, and how news changes it. The safety rules are claims on its type.
 import ./choice { Decision, choose, is_fair, is_needed_above, load }
 import ./cutoff { Confirmation }
-import ./plan { CutoffFault, Machines, Plan, SystemId }
+import ./plan { CutoffFault, Machines, Plan, System, SystemId }
 
 // What the standby site knows of a system's old copy. Unless it's `cut_off`, it may be writing.
 pub type Original = unconfirmed | cut_off(Confirmation) | given_up
 
-pub type Replacement = off | starting(since: Duration) | read_only | writable
+// One that's `waiting` has its machines, but something that it depends on doesn't yet accept
+// writes.
+pub type Replacement = off | waiting | starting(since: Duration) | read_only | writable
 
 pub type News =
   | cutoff_confirmed(Confirmation)
@@ -43,6 +45,14 @@ pub type Standby { pub readonly plan: Plan, pub readonly status: Status }
     if replacement is :read_only { @status.originals[id] is not :cut_off(_) }
   }
 
+  // A replacement is starting, read-only or writable only while all that it depends on accept
+  // writes, and it waits for nothing else.
+  claim every id, replacement in @status.replacements {
+    if replacement is not :off {
+      (replacement is not :waiting) == can_start(@plan.systems[id], @status.replacements)
+    }
+  }
+
   // A system is off just when no retained function needs it.
   claim every id, replacement in @status.replacements {
     (replacement is not :off) == is_needed(@plan, @status, id)
@@ -69,7 +79,8 @@ pub type Standby { pub readonly plan: Plan, pub readonly status: Status }
       if earlier is not :off and is_needed(@plan, @status, id) {
         @status.replacements.get(id) is some(later)
           and (later == earlier
-            or later is :writable
+            or (earlier is :waiting and later is :starting(_))
+            or (earlier is not :waiting and later is :writable)
             or (earlier is :starting(_) and later is :read_only))
       }
     }
@@ -77,6 +88,10 @@ pub type Standby { pub readonly plan: Plan, pub readonly status: Status }
 
 pub spec fn is_needed(plan: Plan, status: Status, id: Int) -> Bool {
   is_needed_above(plan, status.decisions, plan.functions.size, id)
+}
+
+pub spec fn can_start(system: System, replacements: [Replacement]) -> Bool {
+  every id in system.depends_on { replacements.get(id) is some(:writable) }
 }
 
 pub spec fn machines_taken(news: News) -> Int {
@@ -107,13 +122,14 @@ pub fn Standby.new(take plan: Plan) -> Standby {
   claim identical(result.plan, old plan) and result.status.machines == result.plan.machines
   claim every original in result.status.originals { original is :unconfirmed }
   claim every replacement in result.status.replacements {
-    replacement is :off or replacement == :starting(0s)
+    replacement is :off | :waiting or replacement == :starting(0s)
   }
 
   originals = List.filled(plan.systems.size, Original.unconfirmed)
   chosen = choose(plan, plan.machines, originals.map(original => original is :given_up))
-  replacements =
-    chosen.is_needed.map(is_wanted => if is_wanted { Replacement.starting(0s) } else { :off })
+  var replacements =
+    chosen.is_needed.map(is_wanted => if is_wanted { Replacement.waiting } else { :off })
+  begin_startups(edit replacements, plan.systems, 0s)
   status = Status { machines: plan.machines, decisions: chosen.decisions, originals, replacements }
   Standby { plan, status }
 }
@@ -145,12 +161,16 @@ pub fn Standby.hear(edit self, now: Duration, news: [News]) {
     }
   }
 
-  // A system that's needed is never started afresh, and is ready just when its startup has
-  // finished.
+  // A system that's needed is never started afresh. Its startup begins as soon as it can, and it's
+  // ready just when that has finished.
   claim every id, replacement in @status.replacements {
     if is_needed(@plan, @status, id) {
       match (old @status.replacements)[id] {
-        :off => replacement == :starting(now)
+        :off | :waiting => if can_start(@plan.systems[id], @status.replacements) {
+          replacement == :starting(now)
+        } else {
+          replacement is :waiting
+        }
         :starting(since) => if finishes(news, id, since) {
           is_ready(replacement)
         } else {
@@ -173,9 +193,10 @@ pub fn Standby.hear(edit self, now: Duration, news: [News]) {
 
   chosen = choose(@plan, @status.machines, @status.originals.map(original => original is :given_up))
   @status.replacements = List.filled_by(@plan.systems.size, id => {
-    next_state(@status.replacements[id], chosen.is_needed[id], @status.originals[id], now)
+    next_state(@status.replacements[id], chosen.is_needed[id], @status.originals[id])
   })
 
+  begin_startups(edit @status.replacements, @plan.systems, now)
   @status.decisions = chosen.decisions
 }
 
@@ -192,14 +213,24 @@ fn Status.record(edit self, news: News) {
   }
 }
 
-table next_state(
-  replacement: Replacement,
-  is_wanted: Bool,
-  original: Original,
-  now: Duration,
-) -> Replacement {
-  _          | false | _           | _ => :off
-  :off       | true  | _           | _ => :starting(now)
-  :read_only | true  | :cut_off(_) | _ => :writable
-  _          | true  | _           | _ => replacement
+table next_state(replacement: Replacement, is_wanted: Bool, original: Original) -> Replacement {
+  _          | false | _           => :off
+  :off       | true  | _           => :waiting
+  :read_only | true  | :cut_off(_) => :writable
+  _          | true  | _           => replacement
+}
+
+// Starts each waiting replacement whose dependencies all accept writes.
+fn begin_startups(edit replacements: [Replacement], systems: [System], now: Duration) {
+  claim every id, earlier in old replacements {
+    is_due = earlier is :waiting and can_start(systems[id], old replacements)
+    replacements[id] == if is_due { :starting(now) } else { earlier }
+  }
+
+  for id in 0..replacements.size {
+    if replacements[id] is :waiting
+        and systems[id].depends_on.all(dependency => replacements[dependency] is :writable) {
+      replacements[id] = :starting(now)
+    }
+  }
 }

@@ -69,3 +69,12 @@ test "a cutoff that's confirmed can't be given up" {
   site.hear(20m, [:cutoff_given_up(0)])
   expect site.status == running_site().status
 }
+
+test "a replacement waits until all that it depends on accept writes, and read-only isn't enough" {
+  var site = Standby(simple_plan(3, [1, 1, 1], [[0]], depends_on: [[1, 2]]))
+  expect site.status.replacements == [:waiting, :starting(0s), :starting(0s)]
+  site.hear(10m, [:cutoff_confirmed(confirmation(1)), :started(1, 0s), :started(2, 0s)])
+  expect site.status.replacements == [:waiting, :writable, :read_only]
+  site.hear(15m, [:cutoff_confirmed(confirmation(2))])
+  expect site.status.replacements == [:starting(15m), :writable, :writable]
+}

@@ -3,26 +3,28 @@ import unicode
 import ./account { machines, shortage_text, span }
 import ./drill { Outcome }
 import ./journal { Change, Service }
-import ./plan { CutoffFault, Plan }
+import ./plan { CutoffFault, Plan, SystemId }
 import ./standby { Original, Replacement }
 
 pub fn write(outcome: Outcome) -> Text {
-  var rows = List<List<Text>>()
+  var rows = List<List<Text>>(), is_writable = List.filled(outcome.site.plan.systems.size, false)
   for event in outcome.journal.events {
-    rows.push([span(event.at), describe(outcome.site.plan, event.change)])
+    if event.change is :replacement(id, state) { is_writable[id] = state is :writable }
+    rows.push([span(event.at), describe(outcome.site.plan, event.change, is_writable)])
   }
 
   account.section("Timeline", unicode.format_table(rows, [:right]))
 }
 
-fn describe(plan: Plan, change: Change) -> Text {
+fn describe(plan: Plan, change: Change, is_writable: [Bool]) -> Text {
   match change {
     :aftershock(lost, left) => "AFTERSHOCK: {machines(lost)} lost, {left.with_commas()} left"
     :function(rank, service) => "{plan.functions[rank].name}: {service_text(service)}"
     :cutoff_failed(id, attempt, fault) =>
       "  {plan.systems[id].name}: cutoff attempt {attempt} {fault_text(fault)}"
     :original(id, state) => "  {plan.systems[id].name}: {original_text(state)}"
-    :replacement(id, state) => "  {plan.systems[id].name}: {replacement_text(state)}"
+    :replacement(id, state) =>
+      "  {plan.systems[id].name}: {replacement_text(plan, id, state, is_writable)}"
   }
 }
 
@@ -46,9 +48,16 @@ table original_text(state: Original) -> Str {
   :given_up    => "cutoff given up, original may still be writing"
 }
 
-table replacement_text(state: Replacement) -> Str {
-  :off         => "replacement stopped"
-  :starting(_) => "replacement starting"
-  :read_only   => "replacement ready, read-only until the cutoff is confirmed"
-  :writable    => "replacement accepts writes"
+fn replacement_text(plan: Plan, id: SystemId, state: Replacement, is_writable: [Bool]) -> Text {
+  match state {
+    :off => "replacement stopped"
+    :waiting => {
+      awaited = plan.systems[id].depends_on.filter(dependency => not is_writable[dependency])
+      names = awaited.map(dependency => plan.systems[dependency].name).join(", ")
+      "replacement waiting for {names}"
+    }
+    :starting(_) => "replacement starting"
+    :read_only => "replacement ready, read-only until the cutoff is confirmed"
+    :writable => "replacement accepts writes"
+  }
 }

@@ -42,3 +42,18 @@ test "the timeline has just the model's lines" (drawn: Sketch, seed: u64) {
 
   expect printed.sorted() == modeled_timeline(plan).sorted()
 }
+
+test "a start follows the writes that it waited for, even against the order of the systems" {
+  var plan = simple_plan(3, [1, 1, 1], [[0]], depends_on: [[1, 2], [2]])
+  plan.systems[1].startup_time = 0s
+  expect write(drill.run(plan)).lines().filter(line => line.contains("replacement")) == [
+    " 0s    s0: replacement waiting for s1, s2",
+    " 0s    s1: replacement waiting for s2",
+    " 0s    s2: replacement starting",
+    "10m    s2: replacement accepts writes",
+    "10m    s1: replacement starting",
+    "10m    s1: replacement accepts writes",
+    "10m    s0: replacement starting",
+    "20m    s0: replacement accepts writes",
+  ]
+}
