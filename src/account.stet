@@ -5,6 +5,7 @@ import ./choice { Shortage }
 import ./drill { Outcome }
 import ./findings { FunctionFinding, Reason, Verdict }
 import ./journal { is_cutoff, is_opening }
+import ./lateness { Milestone }
 import ./plan { Plan }
 
 pub fn write(outcome: Outcome) -> Text {
@@ -13,6 +14,7 @@ pub fn write(outcome: Outcome) -> Text {
   summary(outcome, found)
     + section("Functions", function_table(plan, found))
     + section("Why functions stayed down", reasons(plan, found))
+    + section("Why functions were late", late_chains(outcome, found))
     + section("Systems", system_table(outcome))
 }
 
@@ -107,6 +109,27 @@ fn reason_text(plan: Plan, reason: Reason) -> Text {
       "no cutoff was confirmed for {names}, which may still be writing at the main site"
     }
   }
+}
+
+fn late_chains(outcome: Outcome, found: [FunctionFinding]) -> Text {
+  plan = outcome.site.plan
+  var text = ""
+  for rank, steps in lateness.chains(outcome, found) {
+    if steps.is_empty() { continue }
+    words = steps.map(step => {
+      "{plan.systems[step.system].name} {milestone_text(step.milestone)} at {span(step.at)}"
+    })
+
+    text.add("{plan.functions[rank].name}: {words.join(", ")}\n")
+  }
+
+  text
+}
+
+table milestone_text(milestone: Milestone) -> Str {
+  :cut_off        => "cut off"
+  :given_machines => "given machines"
+  :up             => "up"
 }
 
 fn system_table(outcome: Outcome) -> Text {

@@ -37,6 +37,10 @@ test "the account has each return, each reason and each cutoff" {
     f0: no room (it needs 3 machines, with 2 left after higher functions)
     f2: no cutoff was confirmed for s2, which may still be writing at the main site
 
+    Why functions were late
+    -----------------------
+    f1: s1 given machines at 2h, s1 up at 2h10m
+
     Systems
     -------
     System  Machines  Failed cutoffs  Original cut off  Writes opened  Now

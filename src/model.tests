@@ -23,9 +23,19 @@ fn leads_to(systems: [System], from: SystemId, to: SystemId) -> Bool {
   from == to or systems[from].depends_on.any(next => leads_to(systems, next, to))
 }
 
+// The maps have the systems that are running at the end.
+data History {
+  pictures: List<Picture>,
+  placed: Map<SystemId, Duration>,  // When each took its machines.
+  began: Map<SystemId, Duration>,   // When its startup began.
+}
+
+pub fn modeled(plan: Plan) -> List<Picture> { history_of(plan).pictures }
+
 // A plain model with no tasks and no news, which works out each minute from the plan.
-pub fn modeled(plan: Plan) -> List<Picture> {
-  var pictures = List<Picture>(), began = Map<SystemId, Duration>()
+fn history_of(plan: Plan) -> History {
+  var pictures = List<Picture>()
+  var placed = Map<SystemId, Duration>(), began = Map<SystemId, Duration>()
   for minute in 0..=last_minute {
     now = 1m * minute
     var wanted = Set<SystemId>(), retained = List<Int>()
@@ -39,6 +49,7 @@ pub fn modeled(plan: Plan) -> List<Picture> {
     }
 
     var picture = Picture {}
+    placed = Map.of(wanted.keys(), id => (id, placed.get(id) else now))
     began.retain((id, _) => wanted.has(id))
 
     // A system leads to more systems than any that it depends on, so it comes after those.
@@ -56,7 +67,29 @@ pub fn modeled(plan: Plan) -> List<Picture> {
     pictures.push(picture)
   }
 
-  pictures
+  History { pictures, placed, began }
+}
+
+fn History.up_at(self, id: SystemId) -> Duration {
+  last_down = @pictures.find_last_where(picture => not picture.systems.has(id)) else -1
+  1m * (last_down + 1)
+}
+
+// What led to the last of these systems being up.
+fn History.explain(self, plan: Plan, ids: [SystemId]) -> Text {
+  tied = ids.filter(one => ids.all(other => @up_at(other) <= @up_at(one)))
+  id = tied.sorted()[0]
+  system = plan.systems[id]
+  confirmed = system.cutoff_time * (system.cutoff_faults.size + 1)
+  cause = if confirmed > @began[id] + system.startup_time {
+    "{system.name} cut off at {clock_text(confirmed)}"
+  } else if @began[id] > @placed[id] {
+    @explain(plan, system.depends_on)
+  } else {
+    "{system.name} given machines at {clock_text(@placed[id])}"
+  }
+
+  "{cause}, {system.name} up at {clock_text(@up_at(id))}"
 }
 
 fn machines_left(plan: Plan, now: Duration) -> Int {
@@ -175,9 +208,10 @@ fn site_lines(plan: Plan) -> List<(Duration, Text)> {
 
 // The whole of the account. Only the padding of its tables is left to a library.
 pub fn modeled_account(plan: Plan) -> Text {
-  pictures = modeled(plan)
+  history = history_of(plan)
+  pictures = history.pictures
   left = max(plan.machines - plan.aftershocks.sum(shock => shock.machines_lost), 0)
-  var running = Set<SystemId>(), free = left, reasons = "", late = 0, down = 0
+  var running = Set<SystemId>(), free = left, reasons = "", chains = "", late = 0, down = 0
   var rows: List<List<Text>> = [
     cells("#|Function|Result|Deadline|Data lost|Returned|Data age|Given up"),
   ]
@@ -192,7 +226,10 @@ pub fn modeled_account(plan: Plan) -> Text {
       running.add_all(function.needs)
       delay = spells[spells.size - 1].0 - function.deadline
       verdict = if delay > 0s { "{clock_text(delay)} late" } else { "on time" }
-      if delay > 0s { late += 1 }
+      if delay > 0s {
+        late += 1
+        chains.add("{function.name}: {history.explain(plan, function.listed.keys())}\n")
+      }
     }
 
     lost = function.needs.map(id => plan.systems[id].copy_age).max() else panic("it needs a system")
@@ -211,6 +248,11 @@ pub fn modeled_account(plan: Plan) -> Text {
     + "\nFunctions\n---------\n{unicode.format_table(rows, [:right])}"
     + (if down > 0 {
       "\nWhy functions stayed down\n-------------------------\n{reasons}"
+    } else {
+      ""
+    })
+    + (if late > 0 {
+      "\nWhy functions were late\n-----------------------\n{chains}"
     } else {
       ""
     })
