@@ -4,6 +4,7 @@ import ./model { modeled_account }
 import ./samples { Sketch }
 
 const bank: Str = embed "../examples/bank.json"
+const cases = embed "../test/cases/"
 
 fn with_tool(scene: fn()) {
   scenarios.run(main, autostart: false, files: [("bank.json", bank)], scene)
@@ -66,4 +67,30 @@ test "a damaged plan is either refused or drilled to its end" (position: u16, ne
   if new_byte is some(byte) { input[index] = byte } else { input.truncate(index) }
   plan = plan_file.parse(input) catch _ { return }
   expect account.write(drill.run(plan)).starts_with("Functions: ")
+}
+
+fn case_file(name: Str) -> Text {
+  file = cases.first_where(file => file.0 == name) else panic("there's no such case")
+  file.1.utf8_lossy()
+}
+
+test "the owner's plans with dependencies print the owner's accounts" with scenarios {
+  name =
+    each("diamond", "waiting", "blocked_dependency", "shared_dependency", "second_return", "ties")
+  args = if name == "waiting" { "--timeline -" } else { "-" }
+  with_tool(() => {
+    expect run_command(args, input: case_file("{name}.json"))
+      == CommandResult { exit_code: 0, stdout: case_file("{name}.txt") }
+  })
+}
+
+test "the owner's plans with bad dependencies are refused" with scenarios {
+  (name, message) = each(
+    ("loop", `a loop of dependencies runs through "keys", "sign-in", "network"`),
+    ("unknown_dependency", `"ledger" depends on "vault", which isn't among the systems`),
+  )
+  with_tool(() => {
+    expect run_command("-", input: case_file("{name}.json"))
+      == CommandResult { exit_code: 2, stderr: "drill: invalid plan: {message}\n" }
+  })
 }
