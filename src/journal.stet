@@ -29,10 +29,7 @@ pub fn service(site: Standby, rank: Size) -> Service {
   }
 
   match site.status.decisions[rank] {
-    :retained => {
-      is_up = site.plan.functions[rank].needs.all(id => site.status.replacements[id] is :writable)
-      if is_up { :in_service } else { :recovering }
-    }
+    :retained => if site.status.is_back[rank] { :in_service } else { :recovering }
     :blocked => :blocked
     :no_room(shortage) => :no_room(shortage)
   }

@@ -1,7 +1,7 @@
 // The state of the standby site, and how news changes it. The safety rules are claims on its type.
-import ./choice { Decision, choose, is_fair, is_needed_above, load }
+import ./choice { Choice, Decision, choose, is_fair, is_needed_above, load }
 import ./cutoff { Confirmation }
-import ./plan { CutoffFault, Machines, Plan, System, SystemId }
+import ./plan { CutoffFault, Function, Machines, Plan, System, SystemId }
 
 // What the standby site knows of a system's old copy. Unless it's `cut_off`, it may be writing.
 pub type Original = unconfirmed | cut_off(Confirmation) | given_up
@@ -21,12 +21,14 @@ pub type News =
 pub data Status {
   machines: Machines,
   decisions: List<Decision>,
+  is_back: List<Bool>,  // It's kept because a function may need thousands of systems.
   originals: List<Original>,
   replacements: List<Replacement>,
 }
 
 pub type Standby { pub readonly plan: Plan, pub readonly status: Status }
   claim @status.decisions.size == @plan.functions.size
+  claim @status.is_back.size == @plan.functions.size
   claim @status.originals.size == @plan.systems.size
   claim @status.replacements.size == @plan.systems.size
 
@@ -69,7 +71,13 @@ pub type Standby { pub readonly plan: Plan, pub readonly status: Status }
     )
   }
 
-  // What is starting or running fits on the machines that are left.
+  // A function is back just when it's retained and each of its systems accepts writes.
+  claim every rank, function in @plan.functions {
+    @status.is_back[rank]
+      == (@status.decisions[rank] is :retained and has_all_up(function, @status.replacements))
+  }
+
+  // What is waiting, starting or running fits on the machines that are left.
   claim load(@plan.systems, @status.replacements.map(replacement => replacement is not :off))
     <= @status.machines
 
@@ -130,7 +138,18 @@ pub fn Standby.new(take plan: Plan) -> Standby {
   var replacements =
     chosen.is_needed.map(is_wanted => if is_wanted { Replacement.waiting } else { :off })
   begin_startups(edit replacements, plan.systems, 0s)
-  status = Status { machines: plan.machines, decisions: chosen.decisions, originals, replacements }
+  is_back = List.filled_by(plan.functions.size, rank => {
+    chosen.decisions[rank] is :retained and has_all_up(plan.functions[rank], replacements)
+  })
+
+  status = Status {
+    machines: plan.machines,
+    decisions: chosen.decisions,
+    is_back,
+    originals,
+    replacements,
+  }
+
   Standby { plan, status }
 }
 
@@ -181,6 +200,8 @@ pub fn Standby.hear(edit self, now: Duration, news: [News]) {
     }
   }
 
+  had_machines = @status.machines
+  was_blocked = @status.originals.map(original => original is :given_up)
   for at, item in news {
     // Without this, the proof about startups takes a long search.
     invariant every id, replacement in old @status.replacements {
@@ -191,13 +212,34 @@ pub fn Standby.hear(edit self, now: Duration, news: [News]) {
     @status.record(item)
   }
 
-  chosen = choose(@plan, @status.machines, @status.originals.map(original => original is :given_up))
+  // Choosing goes through all that every function needs, so it's done again only on new grounds.
+  is_blocked = @status.originals.map(original => original is :given_up)
+  chosen = if @status.machines != had_machines or is_blocked != was_blocked {
+    choose(@plan, @status.machines, is_blocked)
+  } else {
+    Choice {
+      decisions: @status.decisions,
+      is_needed: @status.replacements.map(replacement => replacement is not :off),
+    }
+  }
+
   @status.replacements = List.filled_by(@plan.systems.size, id => {
     next_state(@status.replacements[id], chosen.is_needed[id], @status.originals[id])
   })
 
   begin_startups(edit @status.replacements, @plan.systems, now)
+
+  // A function that was back still is if it's retained, since its systems stay up.
+  @status.is_back = List.filled_by(@plan.functions.size, rank => {
+    chosen.decisions[rank] is :retained
+      and (@status.is_back[rank] or has_all_up(@plan.functions[rank], @status.replacements))
+  })
+
   @status.decisions = chosen.decisions
+}
+
+fn has_all_up(function: Function, replacements: [Replacement]) -> Bool {
+  function.needs.all(id => replacements[id] is :writable)
 }
 
 fn Status.record(edit self, news: News) {
