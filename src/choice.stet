@@ -27,6 +27,24 @@ pub spec fn needs(plan: Plan, rank: Int, id: Int) -> Bool {
   0 <= rank < plan.functions.size and any need in plan.functions[rank].needs.keys() { need == id }
 }
 
+pub proof fn dependencies_are_needed(plan: Plan, decisions: [Decision]) {
+  claim every id, system in plan.systems {
+    every dependency in system.depends_on {
+      if is_needed_above(plan, decisions, plan.functions.size, id) {
+        is_needed_above(plan, decisions, plan.functions.size, dependency)
+      }
+    }
+  }
+
+  prove every rank in 0..plan.functions.size {
+    every id, system in plan.systems {
+      every dependency in system.depends_on {
+        if needs(plan, rank, id) { needs(plan, rank, dependency) }
+      }
+    }
+  }
+}
+
 // The machines that the retained functions above `rank` take. A system that they share counts once.
 pub spec fn load_above(plan: Plan, decisions: [Decision], rank: Int) -> Int {
   range_list(0, plan.systems.size).sum(id => if is_needed_above(plan, decisions, rank, id) {

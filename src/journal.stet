@@ -116,6 +116,15 @@ pub fn Journal.note(edit self, now: Duration, news: [News], site: Standby) {
     }
   }
 
+  // An original or a replacement is noted only in the state that it's in.
+  claim every at in (old @events).size..@events.size {
+    match @events[at].change {
+      :original(id, state) => site.status.originals.get(id) == state
+      :replacement(id, state) => site.status.replacements.get(id) == state
+      else => true
+    }
+  }
+
   // No return and no loss of service goes unnoted.
   claim every rank in 0..site.plan.functions.size {
     (last_service(@events, rank) is some(:in_service)) == (service(site, rank) is :in_service)

@@ -51,7 +51,7 @@ pub fn chains(outcome: Outcome, found: [FunctionFinding]) -> List<List<Step>> {
   }
 
   plan = outcome.site.plan
-  times = latest_times(outcome.journal.events, plan.systems.size)
+  times = latest_times(outcome)
   List.filled_by(found.size, rank => {
     if found[rank].verdict is not :late(_) { return [] }
     steps = chain(plan.systems, times, plan.functions[rank].listed.keys())
@@ -63,15 +63,23 @@ pub fn chains(outcome: Outcome, found: [FunctionFinding]) -> List<List<Step>> {
   })
 }
 
-fn latest_times(events: [Event], system_count: Size) -> List<Times> {
-  claim every id, times in result {
-    (if times.cut_off is some(at) { happened(events, id, :cut_off, at) })
-      and (if times.given_machines is some(at) { happened(events, id, :given_machines, at) })
-      and (if times.up is some(at) { happened(events, id, :up, at) })
-  }
+spec fn are_true(times: Times, events: [Event], id: Int) -> Bool {
+  (if times.cut_off is some(at) { happened(events, id, :cut_off, at) })
+    and (if times.given_machines is some(at) { happened(events, id, :given_machines, at) })
+    and (if times.up is some(at) { happened(events, id, :up, at) })
+}
 
-  var latest = List.filled(system_count, Times {})
-  for event in events {
+fn latest_times(outcome: Outcome) -> List<Times> {
+  spec events = outcome.journal.events
+  claim every id, times in result { are_true(times, events, id) }
+
+  var latest = List.filled(outcome.site.plan.systems.size, Times {})
+  for done, event in outcome.journal.events {
+    invariant every id, times in latest { are_true(times, events, id) }
+    invariant every id, times in latest {
+      (times.given_machines is not none) == has_machines(events[..done], id)
+    }
+
     match event.change {
       :original(id, :cut_off(_)) => latest[id].cut_off = event.at
       :replacement(id, :off) => latest[id].given_machines = none
@@ -87,10 +95,24 @@ fn latest_times(events: [Event], system_count: Size) -> List<Times> {
   latest
 }
 
+spec fn is_recorded(step: Step, times: [Times]) -> Bool {
+  own = times.get(step.system) else return false
+  match step.milestone {
+    :cut_off => own.cut_off == step.at
+    :given_machines => own.given_machines == step.at
+    :up => own.up == step.at
+  }
+}
+
 // Works backward from the listed system that was up last, to what first held it up.
 fn chain(systems: [System], times: [Times], listed: [SystemId]) -> List<Step> {
+  claim not result.is_empty()
+  claim every step in result { is_recorded(step, times) }
+
   var id = up_last(times, listed), steps = List<Step>()
   loop {
+    invariant every step in steps { is_recorded(step, times) }
+
     steps.push(Step { system: id, milestone: :up, at: known(times[id].up) })
     cut_off = known(times[id].cut_off)
     given_machines = known(times[id].given_machines)

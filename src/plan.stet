@@ -1,5 +1,4 @@
 // What the planners ask to rehearse. Times are counted from the earthquake.
-import graph
 
 pub type Machines = Int where it >= 0, "can't be negative"
 pub type Attempts = Int where it >= 1, "must be at least 1"
@@ -51,17 +50,31 @@ pub fn has_all_needs(function: Function, systems: [System]) -> Bool {
 pub fn with_dependencies(systems: [System], listed: Set<SystemId>) -> Set<SystemId> {
   // Nothing is left out.
   claim every id in listed { result.has(id) }
-  claim every id in result {
-    every dependency in systems[id].depends_on { result.has(dependency) }
-  }
+  claim every id in result { has_dependencies_of(result, systems, id) }
 
   // Nothing is added without cause.
-  claim every id in result {
-    listed.has(id) or any dependent in result { systems[dependent].depends_on.has(id) }
+  claim every id in result { listed.has(id) or has_dependent_of(result, systems, id) }
+
+  var reached = listed, done = 0
+  while done < reached.size {
+    invariant every id in listed { reached.has(id) }
+    invariant every at in 0..done { has_dependencies_of(reached, systems, reached.key_at(at)) }
+    invariant every id in reached { listed.has(id) or has_dependent_of(reached, systems, id) }
+
+    reached.extend(systems[reached.key_at(done)].depends_on)
+    done += 1
   }
 
-  reached = graph.reachable(listed.keys(), id => systems[id].depends_on)
   var needs = listed
   needs.extend(reached.keys().sorted())
+  prove every id: SystemId { needs.has(id) == reached.has(id) }
   needs
+}
+
+pub spec fn has_dependencies_of(ids: Set<SystemId>, systems: [System], id: Int) -> Bool {
+  systems.get(id) is some(system) and every dependency in system.depends_on { ids.has(dependency) }
+}
+
+pub spec fn has_dependent_of(ids: Set<SystemId>, systems: [System], id: SystemId) -> Bool {
+  any dependent, system in systems { ids.has(dependent) and system.depends_on.has(id) }
 }

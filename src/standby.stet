@@ -74,7 +74,8 @@ pub type Standby { pub readonly plan: Plan, pub readonly status: Status }
   // A function is back just when it's retained and each of its systems accepts writes.
   claim every rank, function in @plan.functions {
     @status.is_back[rank]
-      == (@status.decisions[rank] is :retained and has_all_up(function, @status.replacements))
+      == (@status.decisions[rank] is :retained
+        and every id in function.needs { @status.replacements[id] is :writable })
   }
 
   // What is waiting, starting or running fits on the machines that are left.
@@ -227,6 +228,8 @@ pub fn Standby.hear(edit self, now: Duration, news: [News]) {
     next_state(@status.replacements[id], chosen.is_needed[id], @status.originals[id])
   })
 
+  // What a needed system depends on is needed too, so it's never stopped from under that system.
+  proof choice.dependencies_are_needed(@plan, chosen.decisions)
   begin_startups(edit @status.replacements, @plan.systems, now)
 
   // A function that was back still is if it's retained, since its systems stay up.
@@ -264,6 +267,7 @@ table next_state(replacement: Replacement, is_wanted: Bool, original: Original) 
 
 // Starts each waiting replacement whose dependencies all accept writes.
 fn begin_startups(edit replacements: [Replacement], systems: [System], now: Duration) {
+  require replacements.size == systems.size
   claim every id, earlier in old replacements {
     is_due = earlier is :waiting and can_start(systems[id], old replacements)
     replacements[id] == if is_due { :starting(now) } else { earlier }
