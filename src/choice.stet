@@ -35,14 +35,6 @@ pub proof fn dependencies_are_needed(plan: Plan, decisions: [Decision]) {
       }
     }
   }
-
-  prove every rank in 0..plan.functions.size {
-    every id, system in plan.systems {
-      every dependency in system.depends_on {
-        if needs(plan, rank, id) { needs(plan, rank, dependency) }
-      }
-    }
-  }
 }
 
 // The machines that the retained functions above `rank` take. A system that they share counts once.

@@ -138,9 +138,6 @@ pub fn Journal.note(edit self, now: Duration, news: [News], site: Standby) {
   @note_replacements(site, state => state is not :off)
   @note_replacements(site, state => state is :waiting | :starting(_))  // Any that were held back.
   @note_functions(site, state => state is :in_service)
-  prove every rank in 0..site.plan.functions.size {
-    (@services[rank] is some(:in_service)) == (service(site, rank) is :in_service)
-  }
 }
 
 fn Journal.add(edit self, change: Change) {

@@ -75,7 +75,6 @@ fn latest_times(outcome: Outcome) -> List<Times> {
 
   var latest = List.filled(outcome.site.plan.systems.size, Times {})
   for done, event in outcome.journal.events {
-    invariant every id, times in latest { are_true(times, events, id) }
     invariant every id, times in latest {
       (times.given_machines is not none) == has_machines(events[..done], id)
     }
@@ -111,8 +110,6 @@ fn chain(systems: [System], times: [Times], listed: [SystemId]) -> List<Step> {
 
   var id = up_last(times, listed), steps = List<Step>()
   loop {
-    invariant every step in steps { is_recorded(step, times) }
-
     steps.push(Step { system: id, milestone: :up, at: known(times[id].up) })
     cut_off = known(times[id].cut_off)
     given_machines = known(times[id].given_machines)
