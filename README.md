@@ -3,8 +3,8 @@
 Rehearses losing a bank's main computer center. Given the business functions in order of priority,
 it cuts off the old systems and starts their replacements concurrently at a smaller standby site, and
 gives up lesser functions when an aftershock removes machines. Its account says when each function
-returned, how old its data was and why any stayed down. It's all a simulation on a simulated clock,
-so it touches no real system, and a drill of hours takes moments.
+returned, how old its data was and why any was late or stayed down. It's all a simulation on a
+simulated clock, so it touches no real system, and a drill of hours takes moments.
 
     stet build
     tmp/main examples/bank.json              # prints the account
@@ -22,6 +22,8 @@ Part of that account:
 
     Treasury: no cutoff was confirmed for dealing desk, which may still be writing at the main site
     Loan servicing: no room (it needs 3 machines, with 1 left after higher functions)
+
+    Online banking: web portal given machines at 45m, web portal up at 1h20m
 
 *Data lost* is how old the function's oldest copy was when the earthquake struck, and *Data age* is
 how old it was when the function returned. The machines that a function "needs" leave out any system
@@ -49,8 +51,24 @@ An attempt orders the original cut off, and then tries a write through it. Only 
 confirms the cutoff.
 
 Time grows with the number of systems times the number of instants at which something happens. If
-each system has its own times, 1,000 take under 0.1 seconds, 10,000 take 2 to 10, and 20,000 take
-about 30.
+each system has its own times, 5,000 take a second or two. Time and memory also grow with all that
+each function needs. A chain of 5,000 systems takes half a second and 40 MB with 100 functions along
+it, but about 4 seconds and 1 GB with a function for every system.
+
+## Dependencies
+A function needs the systems that it lists and all that they depend on, however indirectly. That's
+what "needs" means in the account and in every rule below. A replacement takes its machines as soon
+as it's needed, and then waits until all that it depends on accept writes. test/cases has some plans
+with their accounts.
+
+Each late function has a line about its last return:
+
+    Cash: ledger cut off at 20m, ledger up at 20m, cards up at 35m
+
+It ends with whichever listed system was up last. Before each system that had to wait comes its
+dependency that was up last. The line begins at a system whose cutoff came after its startup had
+finished, or else at one that started as soon as it was given machines. Ties go to the earliest in
+`systems`.
 
 ## What's proved
 For every plan, and whatever news reaches the standby site in whatever order:
@@ -61,10 +79,14 @@ For every plan, and whatever news reaches the standby site in whatever order:
   when the journal has its evidence, and each time of first writes has one beside it that's no later.
 - **A shared system stays up while any retained function needs it.** A system is off just when no
   retained function needs it. Until then it's never stopped or started afresh, whether it's
-  starting, read-only or accepting writes.
+  waiting, starting, read-only or accepting writes.
 - **A function is never sacrificed to make room for one of lower priority.** It's retained just when
   none of its cutoffs was given up, and it fits beside the retained functions above it alone.
-- What's starting or running fits on the machines that the reported aftershocks have left.
+- **A replacement is never starting, read-only or accepting writes unless every system that it
+  depends on accepts writes.** One that's needed starts as soon as they all do.
+- The search for what a function needs finds its listed systems and all that they depend on. Each
+  system that it adds is a dependency of one that it found.
+- What's waiting, starting or running fits on the machines that the reported aftershocks have left.
 - The site acts on what it hears. A confirmed cutoff is never ignored or undone. A needed replacement
   accepts writes as soon as it has heard of both its cutoff and the end of its own startup, and no
   sooner. A worker gives up a cutoff only when the last attempt has failed.
@@ -73,7 +95,9 @@ For every plan, and whatever news reaches the standby site in whatever order:
 - The reason found for a function that's down is true of the site at the end: just those of its
   systems whose cutoffs were given up, or both the machines that it needs and those that higher
   functions leave.
-- The data that's found to be lost is the age of the function's oldest copy, and each data age is
+- A function is given steps just when it's late, and the journal has each step, of that very system,
+  at that time. The journal notes a system only in the state that it's in.
+ to be lost is the age of the function's oldest copy, and each data age is
   that plus the time of the return.
 - What the command prints of a drill begins with the account of the very plan that it read.
 
@@ -91,10 +115,13 @@ site would need a claim of its own.
 - That the order in which tasks run changes neither the account nor the timeline. Some orders are
   tried for each generated plan.
 - The timeline. The time and words of each line are compared with the model's on generated plans,
-  and no line has a function back without all its systems.
+  no line has a function back without all its systems, and no start is listed before the writes that
+  it waited for.
+- That a late function's steps follow the right chain, and are each system's most recent.
 - That each printed time reads back as the same time.
-- Reading the plan, and refusing a bad one.
+- Reading the plan, and refusing a bad one, such as one with a loop.
 
 ## What's checked at run time
-The command fails, and prints no account, if a retained function isn't back at the end, if time
+The command fails, and prints no account, if a retained function isn't back at the end, if a late
+function's last step isn't at its last return, if a function's needs leave out a dependency, if time
 would pass while a worker is busy or would run backward, or if an index or a sum is out of range.
