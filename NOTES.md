@@ -1,7 +1,13 @@
 # Notes
 
 ## Open questions about the spec
-None.
+- **May a warm replacement run before the systems that it depends on accept writes?** The ticket on
+  warm replacements has each one read-only from 0s, and accepting writes the moment that its cutoff
+  is confirmed. For one with dependencies that would break rule 7, which the ticket doesn't name, so
+  rule 7 is kept. Such a replacement waits like any other, and skips its startup when the wait ends.
+  That's when it gets its "already running" line, even if its cutoff is already confirmed. It's also
+  when its startup counts as begun and finished in "Why functions were late", since counting from 0s
+  would blame its cutoff for time that it spent waiting.
 
 ## Rules that must always hold
 1. A replacement never accepts writes until the original is confirmed cut off. Silence confirms
@@ -17,6 +23,8 @@ None.
    on accepts writes.
 8. Every step given for a late function really happened at that time, and the last is at its last
    return.
+9. A warm replacement that has never been off spends no time on its startup.
+10. A replacement that has been off never skips its startup.
 
 In every rule, a function needs the systems that it lists and all that they depend on, however
 indirectly.
@@ -49,6 +57,13 @@ indirectly.
   from the copy made before the earthquake.
 - The first choice is made before any news, even that of an aftershock at 0s. So the timeline may
   show a replacement starting and stopped at 0s.
+- A warm system that the first choice needs takes its machines as usual. With no dependencies, it's
+  read-only from 0s, and its startup counts as begun and finished then. Its "already running" line
+  takes the place of "starting", and it gets no "ready" line.
+- A warm system that the first choice doesn't need is off from the earthquake, with no machines and
+  no line. One that's stopped has been off too, even at 0s. Waiting isn't being off.
+- Being warm never affects which functions are chosen, the age of a copy, or whether a plan is too
+  long for the clock.
 - The aftershocks of one instant count as one, and take no more machines than are left.
 - Within one instant, aftershocks and cutoffs count before startups that finish.
 - A function is judged by its last return, and is on time if that's at or before its deadline. If it
