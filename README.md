@@ -97,7 +97,7 @@ For every plan, and whatever news reaches the standby site in whatever order:
   functions leave.
 - A function is given steps just when it's late, and the journal has each step, of that very system,
   at that time. The journal notes a system only in the state that it's in.
- to be lost is the age of the function's oldest copy, and each data age is
+- The data that's found to be lost is the age of the function's oldest copy, and each data age is
   that plus the time of the return.
 - What the command prints of a drill begins with the account of the very plan that it read.
 
