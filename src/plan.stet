@@ -18,6 +18,7 @@ pub data System {
   cutoff_time: Elapsed,  // How long each attempt takes.
   cutoff_faults: List<CutoffFault> = [],  // One for each of the first attempts.
   depends_on: List<SystemId> = [],  // Its direct dependencies, in the order of `Plan.systems`.
+  is_warm: Bool = false,  // Whether its replacement is kept running before the earthquake.
 }
 
 pub data Function {

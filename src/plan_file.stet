@@ -46,6 +46,7 @@ data SystemEntry {
   copy_age: Span,
   cutoff_faults: List<CutoffFault> = [],
   depends_on: List<Name> = [],
+  warm: Bool = false,
 }
 
 data FunctionEntry { name: Name, needs: List<Name>, deadline: Span }
@@ -95,6 +96,7 @@ fn SystemEntry.system(self, ids: Map<Text, SystemId>) -> System {
     cutoff_time: @cutoff.length,
     cutoff_faults: @cutoff_faults,
     depends_on: depends_on.keys().sorted(),
+    is_warm: @warm,
   }
 }
 

@@ -79,6 +79,24 @@ test "a plan's times may add up to just under the clock's limit" {
   }
 }
 
+test "a system is warm only if it says so" {
+  (value, is_warm) = each(("true", true), ("false", false))
+  plan = parse(example.replace(`"45s"`, "\"45s\", \"warm\": {value}"))
+  expect plan.systems.map(system => system.is_warm) == [is_warm, false]
+}
+
+test "any other value of warm is refused" {
+  value = each(`"yes"`, `"true"`, "1", "0", "null", "[]")
+  expect refusal(`"45s"`, "\"45s\", \"warm\": {value}").starts_with(`"systems[0].warm": `)
+}
+
+test "a warm system's startup still counts against the clock's limit" {
+  source = long_plan(24h * 365 * 1000).replace(`"6000y"`, `"6000y", "warm": true`)
+  expect parse(source) fails InvalidPlan {
+    message: "the times add up to more than the clock's 36,000 years",
+  }
+}
+
 test "a misspelled field isn't ignored" {
   expect refusal("aftershocks", "aftershock").contains("aftershock")
 }
