@@ -71,23 +71,29 @@ fn coordinate(plan: Plan, start: fn(Job) fails NoAnswer) -> Outcome {
   loop {
     noted = log.events.size
     log.note(DrillClock.now(), news, site)
+    var may_wait = true
     for event in log.events[noted..] {
-      if event.change is :replacement(id, :starting(since)) { start(:start_up(id, since)) }
+      match event.change {
+        :replacement(id, :starting(since)) => start(:start_up(id, since))
+        // If its cutoff is confirmed already, it has to open in this instant, even with no news.
+        :replacement(_, :already_running) => may_wait = false
+        else => {}
+      }
     }
 
-    news = next_news() else break
+    news = next_news(may_wait) else break
     site.hear(DrillClock.now(), news)
   }
 
   Outcome { journal: log, site }
 }
 
-// Lets time pass until there's news. Returns none once every worker is done.
-fn next_news() -> List<News>? {
+// If it may wait, it lets time pass until there's news, and returns none once every worker is done.
+fn next_news(may_wait: Bool) -> List<News>? {
   loop {
     drill_clock.wait_until_idle()
     news = Inbox.take_all()
-    if not news.is_empty() { return news }
+    if not news.is_empty() or not may_wait { return news }
     if not DrillClock.advance() { return none }
   }
 }

@@ -23,6 +23,20 @@ test "a replacement that's ready waits for a slow cutoff" {
   expect outcome.times(:replacement(0, :writable)) == [15m]
 }
 
+test "a warm replacement accepts writes the moment that its cutoff is confirmed" {
+  var plan = simple_plan(1, [1], [[0]], warm: [0])
+  cutoff_time = each(0s, 5m, 20m)
+  plan.systems[0].cutoff_time = cutoff_time
+  outcome = run(plan)
+  expect outcome.times(:replacement(0, :already_running)) == [0s]
+  expect outcome.times(:function(0, :in_service)) == [cutoff_time]
+}
+
+test "warm replacements that are cut off all open in the instant that their dependency does" {
+  outcome = run(simple_plan(3, [1, 1, 1], [[0]], depends_on: [[1], [2]], warm: [0, 1]))
+  for id in 0..3 { expect outcome.times(:replacement(id, :writable)) == [10m] }
+}
+
 test "an aftershock at the instant that a function would return comes first" {
   var plan = simple_plan(2, [1, 1], [[0], [1]])
   plan.aftershocks = [Aftershock { at: 10m, machines_lost: 1 }]
@@ -140,7 +154,7 @@ test "nothing runs without the writes of all that it depends on" (drawn: Sketch,
   for at, event in events {
     picture.apply(event.change)
     :replacement(id, state) = event.change else continue
-    if state is :off | :waiting { _ = running.swap_remove(id) } else { _ = running.add(id) }
+    if state is :off | :waiting(_) { _ = running.swap_remove(id) } else { _ = running.add(id) }
 
     // Replacements that stop together are listed one after another.
     if state is :off and events.get(at + 1)?.change is some(:replacement(_, :off)) { continue }

@@ -136,7 +136,7 @@ pub fn Journal.note(edit self, now: Duration, news: [News], site: Standby) {
   @note_replacements(site, state => state is :off)
   @note_functions(site, state => state is :recovering)
   @note_replacements(site, state => state is not :off)
-  @note_replacements(site, state => state is :waiting | :starting(_))  // Any that were held back.
+  @note_replacements(site, is_start_or_wait)  // Any that were held back.
   @note_functions(site, state => state is :in_service)
 }
 
@@ -187,10 +187,14 @@ fn Journal.note_replacements(edit self, site: Standby, is_due: fn(Replacement) -
   }
 }
 
+fn is_start_or_wait(state: Replacement) -> Bool {
+  state is :waiting(_) | :starting(_) | :already_running
+}
+
 // A start or a wait isn't noted ahead of the writes of a system that it depends on.
 fn Journal.is_held_back(self, site: Standby, id: SystemId) -> Bool {
   states = site.status.replacements
-  states[id] is :waiting | :starting(_) and site.plan.systems[id].depends_on.any(dependency => {
+  is_start_or_wait(states[id]) and site.plan.systems[id].depends_on.any(dependency => {
     states[dependency] is :writable and @replacements[dependency] is not :writable
   })
 }

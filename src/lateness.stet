@@ -12,6 +12,7 @@ data Times {
   cut_off: Duration? = none,
   given_machines: Duration? = none,  // It's none while the replacement is off.
   started: Duration? = none,
+  finished: Duration? = none,  // When that startup ended.
   up: Duration? = none,
 }
 
@@ -73,7 +74,8 @@ fn latest_times(outcome: Outcome) -> List<Times> {
   spec events = outcome.journal.events
   claim every id, times in result { are_true(times, events, id) }
 
-  var latest = List.filled(outcome.site.plan.systems.size, Times {})
+  systems = outcome.site.plan.systems
+  var latest = List.filled(systems.size, Times {})
   for done, event in outcome.journal.events {
     invariant every id, times in latest {
       (times.given_machines is not none) == has_machines(events[..done], id)
@@ -84,7 +86,12 @@ fn latest_times(outcome: Outcome) -> List<Times> {
       :replacement(id, :off) => latest[id].given_machines = none
       :replacement(id, state) => {
         if latest[id].given_machines is none { latest[id].given_machines = event.at }
-        if state is :starting(_) { latest[id].started = event.at }
+        if state is :starting(_) | :already_running {
+          startup_time = if state is :starting(_) { systems[id].startup_time } else { 0s }
+          latest[id].started = event.at
+          latest[id].finished = event.at + startup_time
+        }
+
         if state is :writable { latest[id].up = event.at }
       }
       else => {}
@@ -114,7 +121,7 @@ fn chain(systems: [System], times: [Times], listed: [SystemId]) -> List<Step> {
     cut_off = known(times[id].cut_off)
     given_machines = known(times[id].given_machines)
     started = known(times[id].started)
-    if cut_off > started + systems[id].startup_time {
+    if cut_off > known(times[id].finished) {
       steps.push(Step { system: id, milestone: :cut_off, at: cut_off })
       break
     } else if started > given_machines {

@@ -29,3 +29,15 @@ test "a dependency is blamed only if it was up strictly after the machines were 
   plan.aftershocks[0].at = 9m
   expect last_chain(plan) == [(1, :given_machines, 0s), (1, :up, 10m), (0, :up, 20m)]
 }
+
+test "a warm system's cutoff is blamed though it was quicker than a startup" {
+  expect last_chain(simple_plan(1, [1], [[0]], warm: [0])) == [(0, :cut_off, 5m), (0, :up, 5m)]
+}
+
+test "a warm system's cutoff is blamed only if it came strictly after its wait" {
+  var plan = simple_plan(2, [1, 1], [[0]], depends_on: [[1]], warm: [0])
+  plan.systems[0].cutoff_time = each(5m, 10m)
+  expect last_chain(plan) == [(1, :given_machines, 0s), (1, :up, 10m), (0, :up, 10m)]
+  plan.systems[0].cutoff_time = 11m
+  expect last_chain(plan) == [(0, :cut_off, 11m), (0, :up, 11m)]
+}

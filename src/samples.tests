@@ -12,6 +12,7 @@ pub fn simple_plan(
   sizes: [Machines],
   needs: [List<SystemId>],
   depends_on: [List<SystemId>] = [],
+  warm: [SystemId] = [],
 ) -> Plan {
   systems = List.filled_by(sizes.size, id => System {
     name: "s{id}",
@@ -20,6 +21,7 @@ pub fn simple_plan(
     copy_age: 0s,
     cutoff_time: 5m,
     depends_on: depends_on.get(id) else [],
+    is_warm: warm.has(id),
   })
 
   functions = List.filled_by(needs.size, rank => Function {

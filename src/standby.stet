@@ -7,8 +7,15 @@ import ./plan { CutoffFault, Function, Machines, Plan, System, SystemId }
 pub type Original = unconfirmed | cut_off(Confirmation) | given_up
 
 // One that's `waiting` has its machines, but something that it depends on doesn't yet accept
-// writes.
-pub type Replacement = off | waiting | starting(since: Duration) | read_only | writable
+// writes. A warm one that has never been off goes on to `already_running`, where it's read-only,
+// instead of `starting` and `read_only`.
+pub type Replacement =
+  | off
+  | waiting(is_warm: Bool)
+  | starting(since: Duration)
+  | read_only
+  | already_running
+  | writable
 
 pub type News =
   | cutoff_confirmed(Confirmation)
@@ -51,7 +58,7 @@ pub type Standby { pub readonly plan: Plan, pub readonly status: Status }
   // writes, and it waits for nothing else.
   claim every id, replacement in @status.replacements {
     if replacement is not :off {
-      (replacement is not :waiting) == can_start(@plan.systems[id], @status.replacements)
+      (replacement is not :waiting(_)) == can_start(@plan.systems[id], @status.replacements)
     }
   }
 
@@ -88,8 +95,9 @@ pub type Standby { pub readonly plan: Plan, pub readonly status: Status }
       if earlier is not :off and is_needed(@plan, @status, id) {
         @status.replacements.get(id) is some(later)
           and (later == earlier
-            or (earlier is :waiting and later is :starting(_))
-            or (earlier is not :waiting and later is :writable)
+            or (earlier is :waiting(false) and later is :starting(_))
+            or (earlier is :waiting(true) and later is :already_running)
+            or (earlier is not :waiting(_) and later is :writable)
             or (earlier is :starting(_) and later is :read_only))
       }
     }
@@ -126,18 +134,20 @@ pub spec fn finishes(news: [News], id: Int, since: Duration) -> Bool {
   }
 }
 
-// The site just after the earthquake, with the first replacements starting.
+// The site just after the earthquake, with the first replacements starting or already running.
 pub fn Standby.new(take plan: Plan) -> Standby {
   claim identical(result.plan, old plan) and result.status.machines == result.plan.machines
   claim every original in result.status.originals { original is :unconfirmed }
   claim every replacement in result.status.replacements {
-    replacement is :off | :waiting or replacement == :starting(0s)
+    replacement is :off | :waiting(_) | :already_running or replacement == :starting(0s)
   }
 
   originals = List.filled(plan.systems.size, Original.unconfirmed)
   chosen = choose(plan, plan.machines, originals.map(original => original is :given_up))
-  var replacements =
-    chosen.is_needed.map(is_wanted => if is_wanted { Replacement.waiting } else { :off })
+  var replacements = List.filled_by(plan.systems.size, id => {
+    if chosen.is_needed[id] { Replacement.waiting(plan.systems[id].is_warm) } else { :off }
+  })
+
   begin_startups(edit replacements, plan.systems, 0s)
   is_back = List.filled_by(plan.functions.size, rank => {
     chosen.decisions[rank] is :retained and has_all_up(plan.functions[rank], replacements)
@@ -186,15 +196,25 @@ pub fn Standby.hear(edit self, now: Duration, news: [News]) {
   claim every id, replacement in @status.replacements {
     if is_needed(@plan, @status, id) {
       match (old @status.replacements)[id] {
-        :off | :waiting => if can_start(@plan.systems[id], @status.replacements) {
+        :off | :waiting(false) => if can_start(@plan.systems[id], @status.replacements) {
           replacement == :starting(now)
         } else {
-          replacement is :waiting
+          replacement is :waiting(false)
+        }
+        :waiting(true) => if can_start(@plan.systems[id], @status.replacements) {
+          replacement is :already_running
+        } else {
+          replacement is :waiting(true)
         }
         :starting(since) => if finishes(news, id, since) {
           is_ready(replacement)
         } else {
           replacement == :starting(since)
+        }
+        :already_running => if @status.originals[id] is :cut_off(_) {
+          replacement is :writable
+        } else {
+          replacement is :already_running
         }
         :read_only | :writable => is_ready(replacement)
       }
@@ -259,24 +279,27 @@ fn Status.record(edit self, news: News) {
 }
 
 table next_state(replacement: Replacement, is_wanted: Bool, original: Original) -> Replacement {
-  _          | false | _           => :off
-  :off       | true  | _           => :waiting
-  :read_only | true  | :cut_off(_) => :writable
-  _          | true  | _           => replacement
+  _                              | false | _           => :off
+  :off                           | true  | _           => :waiting(is_warm: false)
+  :read_only or :already_running | true  | :cut_off(_) => :writable
+  _                              | true  | _           => replacement
 }
 
-// Starts each waiting replacement whose dependencies all accept writes.
+// Starts each waiting replacement whose dependencies all accept writes. A warm one skips that.
 fn begin_startups(edit replacements: [Replacement], systems: [System], now: Duration) {
   require replacements.size == systems.size
   claim every id, earlier in old replacements {
-    is_due = earlier is :waiting and can_start(systems[id], old replacements)
-    replacements[id] == if is_due { :starting(now) } else { earlier }
+    replacements[id] == match earlier {
+      :waiting(false) if can_start(systems[id], old replacements) => :starting(now)
+      :waiting(true) if can_start(systems[id], old replacements) => :already_running
+      else => earlier
+    }
   }
 
   for id in 0..replacements.size {
-    if replacements[id] is :waiting
+    if replacements[id] is :waiting(is_warm)
         and systems[id].depends_on.all(dependency => replacements[dependency] is :writable) {
-      replacements[id] = :starting(now)
+      replacements[id] = if is_warm { :already_running } else { :starting(now) }
     }
   }
 }

@@ -51,13 +51,14 @@ table original_text(state: Original) -> Str {
 fn replacement_text(plan: Plan, id: SystemId, state: Replacement, is_writable: [Bool]) -> Text {
   match state {
     :off => "replacement stopped"
-    :waiting => {
+    :waiting(_) => {
       awaited = plan.systems[id].depends_on.filter(dependency => not is_writable[dependency])
       names = awaited.map(dependency => plan.systems[dependency].name).join(", ")
       "replacement waiting for {names}"
     }
     :starting(_) => "replacement starting"
     :read_only => "replacement ready, read-only until the cutoff is confirmed"
+    :already_running => "replacement already running, read-only until the cutoff is confirmed"
     :writable => "replacement accepts writes"
   }
 }

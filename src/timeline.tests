@@ -57,3 +57,18 @@ test "a start follows the writes that it waited for, even against the order of t
     "20m    s0: replacement accepts writes",
   ]
 }
+
+test "a warm replacement waits for its dependency's writes, and then has no startup" {
+  var plan = simple_plan(3, [1, 1, 1], [[0]], depends_on: [[1], [2]], warm: [0, 1])
+  plan.systems[0].cutoff_time = 12m
+  expect write(drill.run(plan)).lines().filter(line => line.contains("replacement")) == [
+    " 0s    s0: replacement waiting for s1",
+    " 0s    s1: replacement waiting for s2",
+    " 0s    s2: replacement starting",
+    "10m    s2: replacement accepts writes",
+    "10m    s1: replacement already running, read-only until the cutoff is confirmed",
+    "10m    s1: replacement accepts writes",
+    "10m    s0: replacement already running, read-only until the cutoff is confirmed",
+    "12m    s0: replacement accepts writes",
+  ]
+}
