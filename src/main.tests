@@ -94,3 +94,27 @@ test "the owner's plans with bad dependencies are refused" with scenarios {
       == CommandResult { exit_code: 2, stderr: "drill: invalid plan: {message}\n" }
   })
 }
+
+test "the owner's plans with warm systems print the owner's accounts" with scenarios {
+  (name, args) = each(
+    ("warm_ledger", "--timeline -"),
+    ("warm_faults", "-"),
+    ("warm_unchosen", "-"),
+    ("warm_stopped", "--timeline -"),
+    ("warm_dependency", "-"),
+    ("warm_first_instant", "-"),
+  )
+  with_tool(() => {
+    expect run_command(args, input: case_file("{name}.json"))
+      == CommandResult { exit_code: 0, stdout: case_file("{name}.txt") }
+  })
+}
+
+test "the owner's plan with a bad value of warm is refused" with scenarios {
+  with_tool(() => {
+    expect run_command("-", input: case_file("warm_invalid.json")) == CommandResult {
+      exit_code: 2,
+      stderr: "drill: invalid plan: \"systems[0].warm\": must be true or false\n",
+    }
+  })
+}
