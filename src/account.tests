@@ -1,6 +1,6 @@
 import ./model { modeled_account }
 import ./plan { Aftershock }
-import ./samples { crowded_sketch, linked_sketch, simple_plan }
+import ./samples { crowded_sketch, linked_sketch, simple_plan, warm_sketch }
 
 expect [0s, 1500ms, 10m, 70s, 2h, 100m, 1h + 5s].map(length => span(length))
   == ["0s", "1.5s", "10m", "1m10s", "2h", "1h40m", "1h0m5s"]
@@ -69,4 +69,27 @@ test "the accounts of crowded drills match the model" {
   expect came_back.any(finding => finding.verdict is :late(_))
   expect came_back.any(finding => finding.verdict is :down(_))
   expect found.any(finding => finding.verdict is :down(:not_cut_off(ids)) and ids.size > 1)
+}
+
+test "the accounts of drills with warm systems match the model" {
+  var waited = 0, left_off = 0, restarted = 0
+  for seed in 0..300 {
+    plan = warm_sketch(u64(seed)).plan()
+    outcome = drill.run(plan)
+    expect write(outcome) == modeled_account(plan)
+
+    for id in 0..plan.systems.size {
+      if not plan.systems[id].is_warm { continue }
+      states = outcome.journal.events.filter_map(event => {
+        if event.change is :replacement(named, state) and named == id { state } else { none }
+      })
+
+      if states is [:waiting(_), :already_running, :writable] { waited += 1 }
+      if states is [:starting(_), ..] { left_off += 1 }
+      if states is [:already_running, _, .., :starting(_), :writable] { restarted += 1 }
+    }
+  }
+
+  // These drills have to reach the rare cases, or the test would pass without trying them.
+  expect waited > 0 and left_off > 0 and restarted > 0
 }

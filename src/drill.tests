@@ -2,7 +2,7 @@ import ./account
 import ./journal { Change }
 import ./model { Picture, last_minute, modeled }
 import ./plan { Aftershock }
-import ./samples { Sketch, confirmation, crowded_sketch, linked_sketch, simple_plan }
+import ./samples { Sketch, confirmation, crowded_sketch, linked_sketch, simple_plan, warm_sketch }
 import ./timeline
 
 fn Outcome.times(self, change: Change) -> List<Duration> {
@@ -64,7 +64,9 @@ test "every order of tasks gives the same account of any plan" (sketch: Sketch) 
 }
 
 test "every order of tasks gives the same account of a crowded site" (seed: u64) {
-  expect_same_in_every_order(each(crowded_sketch(seed), linked_sketch(seed)).plan())
+  expect_same_in_every_order(
+    each(crowded_sketch(seed), linked_sketch(seed), warm_sketch(seed)).plan()
+  )
 }
 
 test "every order of tasks gives the same account when the jobs overflow their queue" {
@@ -99,7 +101,7 @@ fn Outcome.picture(self, now: Duration) -> Picture {
 }
 
 test "each minute of a drill matches the model" (drawn: Sketch, seed: u64) {
-  sketch = each(drawn, crowded_sketch(seed), linked_sketch(seed))
+  sketch = each(drawn, crowded_sketch(seed), linked_sketch(seed), warm_sketch(seed))
   outcome = run(sketch.plan())
   for minute, picture in modeled(sketch.plan()) { expect outcome.picture(1m * minute) == picture }
 
@@ -108,7 +110,7 @@ test "each minute of a drill matches the model" (drawn: Sketch, seed: u64) {
 }
 
 test "the journal has each cutoff before its replacement's first write" (drawn: Sketch, seed: u64) {
-  sketch = each(drawn, crowded_sketch(seed), linked_sketch(seed))
+  sketch = each(drawn, crowded_sketch(seed), linked_sketch(seed), warm_sketch(seed))
   changes = run(sketch.plan()).journal.events.map(event => event.change)
   for at, change in changes {
     if change is :replacement(id, :writable) {
@@ -121,7 +123,7 @@ test "no function would gain a minute of service if those below it didn't exist"
   drawn: Sketch,
   seed: u64,
 ) {
-  sketch = each(drawn, crowded_sketch(seed), linked_sketch(seed))
+  sketch = each(drawn, crowded_sketch(seed), linked_sketch(seed), warm_sketch(seed))
   whole = run(sketch.plan())
   for count in 1..sketch.functions.size {
     var plan = sketch.plan()
@@ -137,7 +139,7 @@ test "at no line of the timeline is a function back without all its systems" (
   drawn: Sketch,
   seed: u64,
 ) {
-  plan = each(drawn, crowded_sketch(seed), linked_sketch(seed)).plan()
+  plan = each(drawn, crowded_sketch(seed), linked_sketch(seed), warm_sketch(seed)).plan()
   var picture = Picture {}
   for event in run(plan).journal.events {
     picture.apply(event.change)
@@ -148,7 +150,7 @@ test "at no line of the timeline is a function back without all its systems" (
 }
 
 test "nothing runs without the writes of all that it depends on" (drawn: Sketch, seed: u64) {
-  plan = each(drawn, linked_sketch(seed)).plan()
+  plan = each(drawn, linked_sketch(seed), warm_sketch(seed)).plan()
   events = run(plan).journal.events
   var picture = Picture {}, running = Set<Int>()
   for at, event in events {
@@ -161,5 +163,21 @@ test "nothing runs without the writes of all that it depends on" (drawn: Sketch,
     for system in running {
       expect plan.systems[system].depends_on.all(dependency => picture.systems.has(dependency))
     }
+  }
+}
+
+test "being warm changes no choice, and makes nothing later" (drawn: Sketch, seed: u64) {
+  plan = each(drawn, warm_sketch(seed)).plan()
+  var cold_plan = copy plan
+  for edit system in cold_plan.systems { system.is_warm = false }
+  warm = run(plan)
+  cold = run(cold_plan)
+  expect warm.site.status.decisions == cold.site.status.decisions
+  for id in 0..plan.systems.size {
+    expect warm.times(:replacement(id, :off)) == cold.times(:replacement(id, :off))
+  }
+
+  for minute in 0..=last_minute {
+    expect warm.picture(1m * minute).systems.has_all(cold.picture(1m * minute).systems)
   }
 }

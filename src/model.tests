@@ -28,25 +28,40 @@ data History {
   pictures: List<Picture>,
   placed: Map<SystemId, Duration>,  // When each took its machines.
   began: Map<SystemId, Duration>,   // When its startup began.
+  warm: List<Set<SystemId>>,        // For each minute, the warm systems that have never been off.
 }
 
 pub fn modeled(plan: Plan) -> List<Picture> { history_of(plan).pictures }
 
+// The systems that are wanted at this time, and the ranks of the functions that want them.
+fn choice_at(plan: Plan, now: Duration) -> (Set<SystemId>, List<Int>) {
+  var wanted = Set<SystemId>(), retained = List<Int>()
+  for rank, function in plan.functions {
+    together = wanted.union(function.needs)
+    if not is_hopeless(plan, function, now)
+        and machines_of(plan, together) <= machines_left(plan, now) {
+      wanted = together
+      retained.push(rank)
+    }
+  }
+
+  (wanted, retained)
+}
+
+// The warm systems that the first choice needs. It's made before any news, as if at minute -1.
+fn first_warm(plan: Plan) -> Set<SystemId> {
+  Set.of(choice_at(plan, -1m).0.keys().filter(id => plan.systems[id].is_warm))
+}
+
 // A plain model with no tasks and no news, which works out each minute from the plan.
 fn history_of(plan: Plan) -> History {
-  var pictures = List<Picture>()
+  var pictures = List<Picture>(), warm = List<Set<SystemId>>(), never_off = first_warm(plan)
   var placed = Map<SystemId, Duration>(), began = Map<SystemId, Duration>()
   for minute in 0..=last_minute {
     now = 1m * minute
-    var wanted = Set<SystemId>(), retained = List<Int>()
-    for rank, function in plan.functions {
-      together = wanted.union(function.needs)
-      if not is_hopeless(plan, function, now)
-          and machines_of(plan, together) <= machines_left(plan, now) {
-        wanted = together
-        retained.push(rank)
-      }
-    }
+    (wanted, retained) = choice_at(plan, now)
+    never_off = never_off.intersection(wanted)
+    warm.push(never_off)
 
     var picture = Picture {}
     placed = Map.of(wanted.keys(), id => (id, placed.get(id) else now))
@@ -57,7 +72,7 @@ fn history_of(plan: Plan) -> History {
       system = plan.systems[id]
       if system.depends_on.any(other => not picture.systems.has(other)) { continue }
       faults = system.cutoff_faults.size
-      is_started = began.get_or_insert(id, now) + system.startup_time <= now
+      is_started = began.get_or_insert(id, now) + system.startup_time <= now or never_off.has(id)
       is_cut_off = faults < plan.cutoff_attempts and system.cutoff_time * (faults + 1) <= now
       if is_started and is_cut_off { picture.systems.add(id) }
     }
@@ -67,7 +82,7 @@ fn history_of(plan: Plan) -> History {
     pictures.push(picture)
   }
 
-  History { pictures, placed, began }
+  History { pictures, placed, began, warm }
 }
 
 fn History.up_at(self, id: SystemId) -> Duration {
@@ -81,7 +96,8 @@ fn History.explain(self, plan: Plan, ids: [SystemId]) -> Text {
   id = tied.sorted()[0]
   system = plan.systems[id]
   confirmed = system.cutoff_time * (system.cutoff_faults.size + 1)
-  cause = if confirmed > @began[id] + system.startup_time {
+  finished = if @warm[last_minute].has(id) { @began[id] } else { @began[id] + system.startup_time }
+  cause = if confirmed > finished {
     "{system.name} cut off at {clock_text(confirmed)}"
   } else if @began[id] > @placed[id] {
     @explain(plan, system.depends_on)
@@ -150,13 +166,14 @@ fn Changes.say(edit self, at: Duration, name: Str, words: Str, detail: Str = "")
 
 fn site_lines(plan: Plan) -> List<(Duration, Text)> {
   var changes = Changes {}, placed = Set<SystemId>(), began = Map<SystemId, Duration>()
-  pictures = modeled(plan)
+  history = history_of(plan)
 
   // Minute -1 stands for the first choice, which is made at 0s but before any news.
   for minute in -1..=last_minute {
     now = 1m * minute
     at = max(now, 0s)
-    picture = pictures.get(minute) else Picture {}
+    picture = history.pictures.get(minute) else Picture {}
+    warm = history.warm.get(minute) else first_warm(plan)
 
     var wanted = Set<SystemId>()
     for rank, function in plan.functions {
@@ -193,11 +210,17 @@ fn site_lines(plan: Plan) -> List<(Duration, Text)> {
       }
 
       if system.depends_on.any(other => not picture.systems.has(other)) { continue }
-      if not began.has(id) { changes.say(at, system.name, "replacement starting") }
+      first_words = if warm.has(id) {
+        "replacement already running, read-only until the cutoff is confirmed"
+      } else {
+        "replacement starting"
+      }
+
+      if not began.has(id) { changes.say(at, system.name, first_words) }
       is_ready = began.get_or_insert(id, at) + system.startup_time <= now
       if picture.systems.has(id) {
         changes.say(at, system.name, "replacement accepts writes")
-      } else if is_ready {
+      } else if is_ready and not warm.has(id) {
         changes.say(at, system.name, "replacement ready, read-only until the cutoff is confirmed")
       }
     }

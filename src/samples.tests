@@ -63,6 +63,7 @@ pub data SystemSketch {
   faults: Short<CutoffFault>,
   layer: Few = 0,
   links: Short<Few> = [],  // It depends on those that are in a lower layer, so there's no loop.
+  warm: Bool = false,
 }
 
 pub data FunctionSketch { needs: [Few; 3], deadline: Room }
@@ -124,6 +125,14 @@ pub fn linked_sketch(seed: u64) -> Sketch {
   sketch
 }
 
+// A crowded site, with or without dependencies, that keeps about half of its replacements warm.
+pub fn warm_sketch(seed: u64) -> Sketch {
+  var rng = random.new(seed +% 1)
+  var sketch = if rng.below(3) == 0 { crowded_sketch(seed) } else { linked_sketch(seed) }
+  for edit system in sketch.systems { system.warm = rng.below(2) == 0 }
+  sketch
+}
+
 fn Sketch.dependencies(self, id: Int) -> List<SystemId> {
   lower = @systems[id].links.filter(other => @systems[other].layer < @systems[id].layer)
   lower.map(other => SystemId(other))
@@ -138,6 +147,7 @@ pub fn Sketch.plan(self) -> Plan {
     cutoff_time: 1m * @systems[id].cutoff,
     cutoff_faults: @systems[id].faults,
     depends_on: Set.of(@dependencies(id)).keys().sorted(),
+    is_warm: @systems[id].warm,
   })
 
   Plan {
@@ -168,7 +178,7 @@ pub fn Sketch.json(self) -> Text {
     depends_on = @dependencies(id).map(other => "\"s{other}\"").join(", ")
     "\{\"name\": \"s{id}\", \"machines\": {system.machines}, \"startup\": \"{system.startup}m\", "
       + "\"cutoff\": \"{system.cutoff}m\", \"copy_age\": \"{system.age}m\", "
-      + "\"cutoff_faults\": [{faults}], \"depends_on\": [{depends_on}]}"
+      + "\"cutoff_faults\": [{faults}], \"depends_on\": [{depends_on}], \"warm\": {system.warm}}"
   })
 
   functions = List.filled_by(@functions.size, rank => {
