@@ -103,6 +103,25 @@ pub type Standby { pub readonly plan: Plan, pub readonly status: Status }
     }
   }
 
+  // A warm replacement spends no time on a startup unless it's first stopped.
+  claim every method {
+    every id, earlier in old @status.replacements {
+      if skips_startup(earlier) {
+        @status.replacements.get(id) is some(later)
+          and (skips_startup(later) or later is :writable | :off)
+      }
+    }
+  }
+
+  // One that has been off never skips its startup.
+  claim every method {
+    every id, earlier in old @status.replacements {
+      @status.replacements.get(id) is some(later)
+        and (if skips_startup(later) { skips_startup(earlier) })
+        and (if earlier is :off | :waiting(false) { not is_ready(later) })
+    }
+  }
+
 pub spec fn is_needed(plan: Plan, status: Status, id: Int) -> Bool {
   is_needed_above(plan, status.decisions, plan.functions.size, id)
 }
@@ -116,6 +135,10 @@ pub spec fn machines_taken(news: News) -> Int {
 }
 
 pub spec fn is_ready(replacement: Replacement) -> Bool { replacement is :read_only | :writable }
+
+pub spec fn skips_startup(replacement: Replacement) -> Bool {
+  replacement is :waiting(true) | :already_running
+}
 
 pub spec fn confirms(news: [News], id: Int) -> Bool {
   any item in news {
@@ -140,6 +163,12 @@ pub fn Standby.new(take plan: Plan) -> Standby {
   claim every original in result.status.originals { original is :unconfirmed }
   claim every replacement in result.status.replacements {
     replacement is :off | :waiting(_) | :already_running or replacement == :starting(0s)
+  }
+
+  // Just the warm systems that the first choice needs skip their startups.
+  claim every id, replacement in result.status.replacements {
+    skips_startup(replacement)
+      == (result.plan.systems[id].is_warm and is_needed(result.plan, result.status, id))
   }
 
   originals = List.filled(plan.systems.size, Original.unconfirmed)
