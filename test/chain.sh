@@ -24,3 +24,7 @@ head -n 2 account | diff expected -
 # The late function's line has a cause, and then a step for each system.
 echo '5001|f0: s4999 given machines at 0s|s4999 up at 1s|s0 up at 1h23m20s' > expected
 awk -F ', ' '/^f0: / { print NF "|" $1 "|" $2 "|" $NF }' account | diff expected -
+
+# With every system warm, the whole chain opens in the instant that the cutoffs are confirmed.
+sed 's/"copy_age"/"warm": true, &/' plan.json | "$PROGRAM" - > account
+test "$(grep -c '^s[0-9]* *1 *0 *1s *1s *up$' account)" = 5000
