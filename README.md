@@ -44,6 +44,7 @@ Deadlines and aftershocks are counted from the earthquake.
 | `systems` | Each has a `name`, the `machines` that it takes, its replacement's `startup` time, the time of one `cutoff` attempt, and the `copy_age` of the standby's data at the earthquake |
 | `systems[].cutoff_faults` | Optional. What goes wrong with the first attempts, in order: `"still_writable"` or `"no_answer"` |
 | `systems[].depends_on` | Optional. The systems that have to accept writes before this one's startup can begin. They may stand anywhere in `systems`, but mustn't form a loop |
+| `systems[].warm` | Optional, and `false` by default. `true` if its replacement is kept running at the standby site |
 | `functions` | The most important first. Each has a `name`, the systems that it `needs` and a `deadline` |
 | `aftershocks` | Optional. Each has a time `at` and a number of `machines_lost` |
 
@@ -70,6 +71,20 @@ dependency that was up last. The line begins at a system whose cutoff came after
 finished, or else at one that started as soon as it was given machines. Ties go to the earliest in
 `systems`.
 
+## Warm replacements
+If the first choice of functions needs a warm system, its replacement takes its machines as usual and
+skips its startup. It's read-only from 0s, and accepts writes the moment that its cutoff is confirmed.
+The timeline has this in the place of its "starting" and "ready" lines:
+
+    ledger: replacement already running, read-only until the cutoff is confirmed
+
+One that depends on other systems first waits until they all accept writes, as any replacement does,
+and skips its startup then. In a late function's line, a skipped startup begins and finishes at that
+moment, or at 0s if there was no wait.
+
+A warm system that the first choice doesn't need is off from the earthquake. Once it has been off,
+for that reason or because it was stopped, it needs its whole startup like any other.
+
 ## What's proved
 For every plan, and whatever news reaches the standby site in whatever order:
 - **A replacement never accepts writes until the original is confirmed cut off.** The site opens one
@@ -83,13 +98,19 @@ For every plan, and whatever news reaches the standby site in whatever order:
 - **A function is never sacrificed to make room for one of lower priority.** It's retained just when
   none of its cutoffs was given up, and it fits beside the retained functions above it alone.
 - **A replacement is never starting, read-only or accepting writes unless every system that it
-  depends on accepts writes.** One that's needed starts as soon as they all do.
+  depends on accepts writes.** That goes for a warm one too. One that's needed starts, or skips its
+  startup, as soon as they all do.
+- **A warm replacement that has never been off spends no time on its startup.** If the first choice
+  needs it, it's never starting unless it has been stopped. Once it's already running and its cutoff
+  is confirmed, it accepts writes the next time that the site takes in news. That no time passes
+  before then is only tested.
+- **A replacement that has been off never skips its startup.** Nor does one that isn't warm.
 - The search for what a function needs finds its listed systems and all that they depend on. Each
   system that it adds is a dependency of one that it found.
 - What's waiting, starting or running fits on the machines that the reported aftershocks have left.
 - The site acts on what it hears. A confirmed cutoff is never ignored or undone. A needed replacement
-  accepts writes as soon as it has heard of both its cutoff and the end of its own startup, and no
-  sooner. A worker gives up a cutoff only when the last attempt has failed.
+  that doesn't skip its startup accepts writes as soon as it has heard of both its cutoff and the end
+  of that startup, and no sooner. A worker gives up a cutoff only when the last attempt has failed.
 - A function is found to be on time or late only if it's retained and all its systems accept writes
   at the end. Which of the two, and by how much, follows from its last listed return.
 - The reason found for a function that's down is true of the site at the end: just those of its
@@ -118,6 +139,8 @@ site would need a claim of its own.
   no line has a function back without all its systems, and no start is listed before the writes that
   it waited for.
 - That a late function's steps follow the right chain, and are each system's most recent.
+- That being warm changes no choice of functions, and makes no system later. Generated drills are
+  compared with the same drills with nothing warm.
 - That each printed time reads back as the same time.
 - Reading the plan, and refusing a bad one, such as one with a loop.
 
