@@ -86,51 +86,53 @@ A warm system that the first choice doesn't need is off from the earthquake. Onc
 for that reason or because it was stopped, it needs its whole startup like any other.
 
 ## What's proved
-For every plan, and whatever news reaches the standby site in whatever order:
-- **A replacement never accepts writes until the original is confirmed cut off.** The site opens one
-  only while it holds evidence that that very original refused a write. It hears only the news that
-  was posted, and such evidence is posted only after the plan's simulated original has run out of
-  faults within the plan's attempts. The rows of the account's table of systems show a cutoff just
-  when the journal has its evidence, and each time of first writes has one beside it that's no later.
-- **A shared system stays up while any retained function needs it.** A system is off just when no
-  retained function needs it. Until then it's never stopped or started afresh, whether it's
-  waiting, starting, read-only or accepting writes.
-- **A function is never sacrificed to make room for one of lower priority.** It's retained just when
-  none of its cutoffs was given up, and it fits beside the retained functions above it alone.
-- **A replacement is never starting, read-only or accepting writes unless every system that it
-  depends on accepts writes.** That goes for a warm one too. One that's needed starts, or skips its
-  startup, as soon as they all do.
-- **A warm replacement that has never been off spends no time on its startup.** If the first choice
-  needs it, it's never starting unless it has been stopped. Once it's already running and its cutoff
-  is confirmed, it accepts writes the next time that the site takes in news. That no time passes
-  before then is only tested.
-- **A replacement that has been off never skips its startup.** Nor does one that isn't warm.
-- The search for what a function needs finds its listed systems and all that they depend on. Each
-  system that it adds is a dependency of one that it found.
-- What's waiting, starting or running fits on the machines that the reported aftershocks have left.
-- The site acts on what it hears. A confirmed cutoff is never ignored or undone. A needed replacement
-  that doesn't skip its startup accepts writes as soon as it has heard of both its cutoff and the end
-  of that startup, and no sooner. A worker gives up a cutoff only when the last attempt has failed.
-- A function is found to be on time or late only if it's retained and all its systems accept writes
-  at the end. Which of the two, and by how much, follows from its last listed return.
-- The reason found for a function that's down is true of the site at the end: just those of its
-  systems whose cutoffs were given up, or both the machines that it needs and those that higher
-  functions leave.
-- A function is given steps just when it's late, and the journal has each step, of that very system,
-  at that time. The journal notes a system only in the state that it's in.
-- The data that's found to be lost is the age of the function's oldest copy, and each data age is
-  that plus the time of the return.
-- What the command prints of a drill begins with the account of the very plan that it read.
+The standby site acts on *news*: that a cutoff was confirmed or given up, that a startup finished, or
+that an aftershock took machines. A *journal* records what the site does, and the account is worked
+out from that.
 
-The proofs stop at the findings and at those rows, and don't cover the text that's made from them.
-Nor do they say that a drill ends, or that news arrives. Only `src/cutoff.stet` can make evidence of
-a cutoff. False evidence from there can't be posted as news, but a new way for evidence to reach the
-site would need a claim of its own.
+These hold of the site for every plan, whatever news reaches it and in whatever order:
+- **A replacement never accepts writes until the original is confirmed cut off.** A cutoff is
+  confirmed only after that very original has refused a write, within the plan's attempts.
+- **A shared system stays up while any retained function needs it.** It's never stopped or started
+  afresh, even if it's still waiting, starting or read-only. It's off once none needs it.
+- **A function is never sacrificed to make room for one of lower priority.** It's retained just when
+  none of its cutoffs was given up, and it fits beside the retained functions above it.
+- **A replacement is never starting, read-only or accepting writes unless every system that it
+  depends on accepts writes.** That goes for a warm one too. Once they all do, it waits no longer.
+- **A warm replacement that has never been off spends no time on its startup.** Once it's running
+  and its cutoff is confirmed, it accepts writes the next time that the site acts. That no time
+  passes before then is only tested.
+- **A replacement that has been off never skips its startup.** Nor does one that isn't warm. What's
+  proved is that it waits for news that its startup has finished. That this takes its whole
+  `startup` time is only tested.
+- A needed replacement accepts writes as soon as the site has news of both its confirmed cutoff and
+  the end of its startup. A confirmed cutoff is never undone.
+- What's waiting, starting or running fits on the machines that are left.
+- The search for what a function needs finds its listed systems and all that they depend on.
+
+These hold of what goes into the account:
+- A system has a time under "Original cut off" just when the journal has its confirmed cutoff. Any
+  time under "Writes opened" has such a cutoff beside it that's no later.
+- A function is on time or late only if it's retained and all its systems accept writes at the end.
+  It's judged by one of its returns in the journal. That this is the last one is only tested.
+- The reason that a function stayed down is true of the site at the end. It gives just those of its
+  systems whose cutoffs were given up, or else the machines that it needs and those that higher
+  functions leave.
+- Just the late functions have steps under "Why functions were late", and the journal has each step,
+  for that system and at that time.
+- "Data lost" is the age of the function's oldest copy, and "Data age" is that plus the time of the
+  return.
+- The account is of the very plan that the command read.
+
+The proofs don't cover the wording or layout of the account, or the other figures in it. Nor would
+they cover a new way, other than news, for a confirmed cutoff to reach the site.
 
 ## What's only tested
-- That a drill ends, that each worker's news reaches the site once and on time, and so the time of
-  every cutoff, return and loss of service. Generated drills are compared, minute by minute, with a
-  plain model.
+- That the news is true to the plan, and reaches the site once and on time. A confirmed cutoff is
+  proved to be true, but the rules above take all other news on trust: that a cutoff was given up,
+  that a startup finished, and how many machines an aftershock took.
+- That a drill ends, and the time of every cutoff, return and loss of service. Generated drills are
+  compared, minute by minute, with a plain model.
 - The printed account. All of it is compared with the model's on generated plans, some of them read
   from JSON by the command itself, and some so crowded that functions are given up and come back.
 - That the order in which tasks run changes neither the account nor the timeline. Some orders are
