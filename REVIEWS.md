@@ -64,3 +64,38 @@ the program. README.md now says that these parts are only tested.
 - A cutoff is reported as given up though it was never tried.
 - An aftershock is reported as taking fewer machines than the plan says.
 - The table of systems swaps "up" and "off".
+
+## 2027-01-08, at 0bf589f
+No new bug. This review looked where the one above didn't. The code is the same, so that review's bug
+and its three questions still stand.
+
+### What was tried
+- 20,000 random plans of up to 80 systems against a new model, this time with the words and time of
+  every line of the timeline. No line came before the cutoff, writes or room that it needed. In 1,666
+  of the plans a function returned more than once. Every account agreed.
+- The 7,569 of those with nothing warm, through the program as it was before warm replacements
+  (2cc7473). Each printed the same bytes, as the ticket asks. The 15 given cases pass too.
+- 3,000 random sets of dependencies, 2,405 with loops. Each refusal named just one real loop.
+- 20 plans run 100 times each, 24 at once, and half of the runs on one core. No output varied.
+- Signals during a drill, which never left part of an account. Also a pause of a minute, pipes that
+  stall or don't block, a terminal, closed input and output, odd arguments and file names, CRLF, a
+  byte-order mark and UTF-16. Each gave the whole account or a refusal.
+- Names whose case is unusual or that have invisible characters, and times that could be misread, such
+  as `1M`, `1h30` and `1.15h`. No time was misread.
+- 14 large plans, with dense tiers, long lists of needs, many retries or many aftershocks. The two
+  slowest were chains of 5,000 that a planner is unlikely to write: 22 s if 500 functions each list
+  every system, and 77 s with a function for each system and 1,000 aftershocks (10 s with 100).
+  **Whoever fixes the bug above should time those aftershocks too.**
+
+### For the owner to decide
+1. **What becomes of the writes that a replacement accepted before it was stopped?** With a copy 1m
+   old, Cash returns at 10m, is given up at 2h, and returns again at 3h10m. The account gives "Data
+   lost" as 1m, as if that 1h50m of business were kept, and the second "Data age" as 3h11m, as if it
+   were gone. That follows NOTES.md, but a planner can't tell whether to count it as lost.
+2. **Should Turkish capitals match?** NOTES.md matches names regardless of case, but a function that
+   needs `Kredi` is refused if the system is `KREDİ`, as is `Işık` for `IŞIK`. Two systems named
+   `KREDİ` and `Kredi` are accepted as different, so one's cutoff faults don't hold up a function that
+   needs the other. These are Unicode's default rules, which an owner could fairly want.
+3. **Should a long line under "Why functions were late" be shortened?** In a chain of 5,000 with a
+   late function for each system, every line repeats the whole chain below it. The output was right
+   and took 6 s, but came to 300 MB, against 2 MB with the functions on time.
