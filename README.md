@@ -54,7 +54,9 @@ confirms the cutoff.
 Time grows with the number of systems times the number of instants at which something happens. If
 each system has its own times, 5,000 take a second or two. Time and memory also grow with all that
 each function needs. A chain of 5,000 systems takes half a second and 40 MB with 100 functions along
-it, but about 4 seconds and 1 GB with a function for every system.
+it, but about 4 seconds and 1.2 GB with a function for every system. It takes about the same with
+every cutoff given up at its own time, or with 1,000 aftershocks. Very long lists of `needs` are
+slower: the chain takes 20 to 30 seconds if 500 functions each list every system.
 
 ## Dependencies
 A function needs the systems that it lists and all that they depend on, however indirectly. That's

@@ -1,5 +1,6 @@
 // Chooses the functions that the standby site keeps.
-import ./plan { Machines, Plan, System, SystemId }
+import ./plan { Machines, Plan, System }
+import ./sharing { Sharing, is_held_above }
 
 part proofs/choice
 
@@ -88,9 +89,38 @@ pub spec fn is_fair(
   }
 }
 
+// Remembers what the last choice worked out. All that the functions need may come to millions of
+// systems, which is too many to go through for each choice.
+pub type Chooser {
+  sharing: Sharing,
+  is_blocked: List<Bool>,     // One for each system.
+  needs_blocked: List<Bool>,  // One for each function.
+}
+
+pub spec fn Chooser.is_for(self, plan: Plan) -> Bool {
+  @sharing.is_for(plan)
+    and @is_blocked.size == plan.systems.size
+    and @needs_blocked.size == plan.functions.size
+    and every rank, function in plan.functions {
+      @needs_blocked[rank] == any id in function.needs { @is_blocked[id] }
+    }
+}
+
+pub fn Chooser.new(plan: Plan) -> Chooser {
+  claim result.is_for(plan)
+
+  Chooser {
+    sharing: Sharing(plan),
+    is_blocked: List.filled(plan.systems.size, false),
+    needs_blocked: List.filled(plan.functions.size, false),
+  }
+}
+
 // Goes down the functions in order of priority, and retains each one that still fits.
-pub fn choose(plan: Plan, machines: Machines, is_blocked: [Bool]) -> Choice {
+pub fn Chooser.choose(edit self, plan: Plan, machines: Machines, is_blocked: [Bool]) -> Choice {
   require is_blocked.size == plan.systems.size
+  proved require @is_for(plan)
+  claim @is_for(plan)
   claim result.decisions.size == plan.functions.size and result.is_needed.size == plan.systems.size
   claim every rank in 0..plan.functions.size {
     is_fair(plan, machines, is_blocked, result.decisions, rank)
@@ -102,27 +132,29 @@ pub fn choose(plan: Plan, machines: Machines, is_blocked: [Bool]) -> Choice {
 
   claim load(plan.systems, result.is_needed) <= machines
 
-  var decisions = List<Decision>(), is_needed = List.filled(plan.systems.size, false)
-  var free: Int = machines
+  @set_blocked(plan, is_blocked)
+  var decisions = List<Decision>(), free: Int = machines
   for rank, function in plan.functions {
-    invariant decisions.size == rank and is_needed.size == plan.systems.size
-    invariant 0 <= free and free == machines - load(plan.systems, is_needed)
-    invariant every id, is_marked in is_needed {
-      is_marked == is_needed_above(plan, decisions, rank, id)
+    invariant decisions.size == rank and @sharing.is_for(plan)
+    invariant 0 <= free and free == machines - load_above(plan, decisions, rank)
+    invariant every id, line in @sharing.lines {
+      is_held_above(line, rank) == is_needed_above(plan, decisions, rank, id)
     }
 
     invariant every higher in 0..rank { is_fair(plan, machines, is_blocked, decisions, higher) }
 
     spec earlier = decisions
-    ids = function.needs.keys()
-    needed = extra_machines(plan.systems, is_needed, ids)
-    if ids.any(id => is_blocked[id]) {
+    proof extra_is_added_load(plan, @sharing, decisions, rank)
+    needed = @sharing.extra_machines[rank]
+    if @needs_blocked[rank] {
       decisions.push(:blocked)
+      @sharing.give_up(rank)
     } else if needed > free {
       decisions.push(:no_room(Shortage { needed, free }))
+      @sharing.give_up(rank)
     } else {
       decisions.push(:retained)
-      mark(edit is_needed, ids)
+      @sharing.retain(rank, function.needs)
       free -= needed
     }
 
@@ -133,31 +165,26 @@ pub fn choose(plan: Plan, machines: Machines, is_blocked: [Bool]) -> Choice {
     }
   }
 
-  Choice { decisions, is_needed }
+  Choice { decisions, is_needed: @sharing.lines.map(line => line.holder() is not none) }
 }
 
-// The machines that these systems would add to the marked ones.
-fn extra_machines(systems: [System], is_marked: [Bool], ids: [SystemId]) -> Int {
-  proved require is_marked.size == systems.size and every id in ids { id < systems.size }
-  proved require every i in 0..ids.size {
-    every j in 0..i { ids[j] != ids[i] }
+fn Chooser.set_blocked(edit self, plan: Plan, is_blocked: [Bool]) {
+  proved require @is_for(plan) and is_blocked.size == plan.systems.size
+  claim @is_for(plan) and @is_blocked == is_blocked
+
+  for id, line in @sharing.lines {
+    invariant @is_for(plan) and every done in 0..id { @is_blocked[done] == is_blocked[done] }
+
+    if @is_blocked[id] == is_blocked[id] { continue }
+    @is_blocked[id] = is_blocked[id]
+    for done, rank in line.ranks {
+      invariant every other, function in plan.functions {
+        (any at in done..line.ranks.size { line.ranks[at] == other })
+          or @needs_blocked[other] == any need in function.needs { @is_blocked[need] }
+      }
+
+      @needs_blocked[rank] =
+        is_blocked[id] or plan.functions[rank].needs.any(need => @is_blocked[need])
+    }
   }
-
-  claim result == load_after_marking(systems, is_marked, ids) - load(systems, is_marked)
-
-  var extra = 0
-  for at, id in ids {
-    proof one_more_id(systems, is_marked, ids, at)
-    if not is_marked[id] { extra += systems[id].machines }
-  }
-
-  extra
-}
-
-fn mark(edit is_marked: [Bool], ids: [SystemId]) {
-  claim every id in 0..is_marked.size {
-    is_marked[id] == ((old is_marked)[id] or any need in ids { need == id })
-  }
-
-  for id in ids { is_marked[id] = true }
 }

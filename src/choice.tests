@@ -1,4 +1,10 @@
-import ./samples { Sketch, simple_plan }
+import ./plan { SystemId }
+import ./samples { Few, Room, Sketch, crowded_sketch, linked_sketch, simple_plan }
+
+fn choose(plan: Plan, machines: Machines, is_blocked: [Bool]) -> Choice {
+  var chooser = Chooser(plan)
+  chooser.choose(plan, machines, is_blocked)
+}
 
 fn decide(plan: Plan) -> List<Decision> {
   choose(plan, plan.machines, List.filled(plan.systems.size, false)).decisions
@@ -46,4 +52,17 @@ test "the choice is the best of all the sets of functions that could run" (
   is_blocked = List.filled_by(plan.systems.size, id => blocked is some(bad) and bad == id)
   expect choose(plan, plan.machines, is_blocked).decisions.map(decision => decision is :retained)
     == best
+}
+
+test "a choice doesn't depend on those before it" (
+  drawn: Sketch,
+  seed: u64,
+  rounds: List<(Room, [Few?; 2])>,
+) {
+  plan = each(drawn, crowded_sketch(seed), linked_sketch(seed)).plan()
+  var chooser = Chooser(plan)
+  for (machines, blocked) in rounds {
+    is_blocked = List.filled_by(plan.systems.size, id => blocked.any(bad => bad == Few(id)))
+    expect chooser.choose(plan, machines, is_blocked) == choose(plan, machines, is_blocked)
+  }
 }

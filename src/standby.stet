@@ -1,5 +1,5 @@
 // The state of the standby site, and how news changes it. The safety rules are claims on its type.
-import ./choice { Choice, Decision, choose, is_fair, is_needed_above, load }
+import ./choice { Choice, Chooser, Decision, is_fair, is_needed_above, load }
 import ./cutoff { Confirmation }
 import ./plan { CutoffFault, Function, Machines, Plan, System, SystemId }
 
@@ -33,11 +33,12 @@ pub data Status {
   replacements: List<Replacement>,
 }
 
-pub type Standby { pub readonly plan: Plan, pub readonly status: Status }
+pub type Standby { pub readonly plan: Plan, pub readonly status: Status, chooser: Chooser }
   claim @status.decisions.size == @plan.functions.size
   claim @status.is_back.size == @plan.functions.size
   claim @status.originals.size == @plan.systems.size
   claim @status.replacements.size == @plan.systems.size
+  claim @chooser.is_for(@plan)
 
   // A replacement never accepts writes until the original is confirmed cut off.
   claim every id, replacement in @status.replacements {
@@ -172,7 +173,8 @@ pub fn Standby.new(take plan: Plan) -> Standby {
   }
 
   originals = List.filled(plan.systems.size, Original.unconfirmed)
-  chosen = choose(plan, plan.machines, originals.map(original => original is :given_up))
+  var chooser = Chooser(plan)
+  chosen = chooser.choose(plan, plan.machines, originals.map(original => original is :given_up))
   var replacements = List.filled_by(plan.systems.size, id => {
     if chosen.is_needed[id] { Replacement.waiting(plan.systems[id].is_warm) } else { :off }
   })
@@ -190,7 +192,7 @@ pub fn Standby.new(take plan: Plan) -> Standby {
     replacements,
   }
 
-  Standby { plan, status }
+  Standby { plan, status, chooser }
 }
 
 // Takes in all the news of one instant before it decides anything, so that a function is never
@@ -262,10 +264,10 @@ pub fn Standby.hear(edit self, now: Duration, news: [News]) {
     @status.record(item)
   }
 
-  // Choosing goes through all that every function needs, so it's done again only on new grounds.
+  // Most news gives no grounds to choose again.
   is_blocked = @status.originals.map(original => original is :given_up)
   chosen = if @status.machines != had_machines or is_blocked != was_blocked {
-    choose(@plan, @status.machines, is_blocked)
+    @chooser.choose(@plan, @status.machines, is_blocked)
   } else {
     Choice {
       decisions: @status.decisions,
