@@ -118,3 +118,11 @@ test "the owner's plan with a bad value of warm is refused" with scenarios {
     }
   })
 }
+
+test "the owner's plans with cutoffs that are given up print the owner's warnings" with scenarios {
+  name = each("writing_unneeded", "writing_two", "writing_chain")
+  with_tool(() => {
+    expect run_command("-", input: case_file("{name}.json"))
+      == CommandResult { exit_code: 0, stdout: case_file("{name}.txt") }
+  })
+}

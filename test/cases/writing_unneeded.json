@@ -1,0 +1,10 @@
+{
+  "machines": 1,
+  "systems": [
+    {"name": "ledger", "machines": 1, "startup": "10m", "cutoff": "2m", "copy_age": "1m"},
+    {"name": "batch", "machines": 1, "startup": "10m", "cutoff": "2m", "copy_age": "1m", "cutoff_faults": ["still_writable", "still_writable", "still_writable"]}
+  ],
+  "functions": [
+    {"name": "Cash", "needs": ["ledger"], "deadline": "1h"}
+  ]
+}
