@@ -1,6 +1,6 @@
 import ./model { modeled_account }
 import ./plan { Aftershock }
-import ./samples { crowded_sketch, linked_sketch, simple_plan, warm_sketch }
+import ./samples { Sketch, crowded_sketch, linked_sketch, simple_plan, warm_sketch }
 
 expect [0s, 1500ms, 10m, 70s, 2h, 100m, 1h + 5s].map(length => span(length))
   == ["0s", "1.5s", "10m", "1m10s", "2h", "1h40m", "1h0m5s"]
@@ -92,4 +92,21 @@ test "the accounts of drills with warm systems match the model" {
 
   // These drills have to reach the rare cases, or the test would pass without trying them.
   expect waited > 0 and left_off > 0 and restarted > 0
+}
+
+test "the summary names a system just when its original never refused a write" (
+  drawn: Sketch,
+  seed: u64,
+) {
+  plan = each(drawn, crowded_sketch(seed), warm_sketch(seed)).plan()
+  outcome = drill.run(plan)
+  text = write(outcome)
+  (opening, _) = text.cut_text("\n\n")
+  for id, system in plan.systems {
+    has_refused = outcome.journal.events.any(event => {
+      event.change is :original(named, :cut_off(_)) and named == id
+    })
+
+    expect opening.contains(system.name) == not has_refused
+  }
 }

@@ -267,6 +267,7 @@ pub fn modeled_account(plan: Plan) -> Text {
 
   "Functions: {plan.functions.size - late - down} on time, {late} late, {down} down\n"
     + "Machines: {plan.machines} at first, {left} left, {left - free} in use\n"
+    + warning(plan)
     + "Times are counted from the earthquake.\n"
     + "\nFunctions\n---------\n{unicode.format_table(rows, [:right])}"
     + (if down > 0 {
@@ -280,6 +281,12 @@ pub fn modeled_account(plan: Plan) -> Text {
       ""
     })
     + "\nSystems\n-------\n{system_table(plan, pictures)}"
+}
+
+fn warning(plan: Plan) -> Text {
+  writing = plan.systems.filter(system => system.cutoff_faults.size >= plan.cutoff_attempts)
+  if writing.is_empty() { return "" }
+  "Originals that may still be writing: {writing.map(system => system.name).join(", ")}\n"
 }
 
 // When the function returned each time, and when it was given up again.
