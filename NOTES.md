@@ -25,6 +25,7 @@
    return.
 9. A warm replacement that has never been off spends no time on its startup.
 10. A replacement that has been off never skips its startup.
+11. The summary names just those originals whose cutoffs were never confirmed.
 
 In every rule, a function needs the systems that it lists and all that they depend on, however
 indirectly.

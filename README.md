@@ -30,6 +30,11 @@ how old it was when the function returned. The machines that a function "needs" 
 that higher functions already keep running, as they do Loan servicing's ledger. A table of systems
 then sets the time of each cutoff beside the time that its replacement first accepted writes.
 
+If any cutoff was given up, the summary at the top names each such system, needed or not, in the
+order of `systems`:
+
+    Originals that may still be writing: dealing desk
+
 The exit code is 0 if the drill ran, whatever it found, 2 for a bad plan or command line, and 1 if
 the drill or its account couldn't be finished. A bug that's caught at run time may give 101 instead.
 
@@ -115,6 +120,8 @@ These hold of the site for every plan, whatever news reaches it and in whatever 
 These hold of what goes into the account:
 - A system has a time under "Original cut off" just when the journal has its confirmed cutoff. Any
   time under "Writes opened" has such a cutoff beside it that's no later.
+- The originals found for the summary's warning are just those that have no confirmed cutoff in the
+  journal, in the order of `systems`. That the summary prints them is only tested.
 - A function is on time or late only if it's retained and all its systems accept writes at the end.
   It's judged by one of its returns in the journal. That this is the last one is only tested.
 - The reason that a function stayed down is true of the site at the end. It gives just those of its

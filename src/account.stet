@@ -51,7 +51,13 @@ fn summary(outcome: Outcome, found: [FunctionFinding]) -> Text {
 
   "Functions: {on_time} on time, {late} late, {down} down\n"
     + "Machines: {site.plan.machines} at first, {site.status.machines} left, {in_use} in use\n"
+    + warning(outcome)
     + "Times are counted from the earthquake.\n"
+}
+
+fn warning(outcome: Outcome) -> Text {
+  names = findings.still_writing(outcome).map(id => outcome.site.plan.systems[id].name)
+  if names.is_empty() { "" } else { "Originals that may still be writing: {names.join(", ")}\n" }
 }
 
 // A function has a row for each of its spells in service.

@@ -21,6 +21,7 @@ test "the account has each return, each reason and each cutoff" {
   expect write(drill.run(plan)) == """
     Functions: 1 on time, 1 late, 2 down
     Machines: 4 at first, 2 left, 1 in use
+    Originals that may still be writing: s2
     Times are counted from the earthquake.
 
     Functions

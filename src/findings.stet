@@ -208,3 +208,22 @@ pub fn of_systems(outcome: Outcome) -> List<SystemFinding> {
 
   findings
 }
+
+// The originals that may still be writing, whether or not any function needs them.
+pub fn still_writing(outcome: Outcome) -> List<SystemId> {
+  // They're just those with no evidence of a cutoff, in the order of the plan.
+  claim every id: SystemId {
+    result.has(id)
+      == (id < outcome.site.plan.systems.size
+        and every event in outcome.journal.events { not is_cutoff(event, id) })
+  }
+
+  claim every at in 1..result.size { result[at - 1] < result[at] }
+
+  var ids = List<SystemId>()
+  for id, finding in of_systems(outcome) {
+    if finding.cut_off_at is none { ids.push(id) }
+  }
+
+  ids
+}

@@ -1,5 +1,6 @@
 Functions: 0 on time, 1 late, 1 down
 Machines: 6 at first, 6 left, 4 in use
+Originals that may still be writing: prices, desk
 Times are counted from the earthquake.
 
 Functions

@@ -1,5 +1,6 @@
 Functions: 2 on time, 0 late, 1 down
 Machines: 7 at first, 6 left, 4 in use
+Originals that may still be writing: dealing desk
 Times are counted from the earthquake.
 
 Functions

@@ -1,5 +1,6 @@
 Functions: 0 on time, 1 late, 1 down
 Machines: 6 at first, 4 left, 2 in use
+Originals that may still be writing: dealing desk
 Times are counted from the earthquake.
 
 Functions

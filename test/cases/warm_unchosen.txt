@@ -1,5 +1,6 @@
 Functions: 0 on time, 1 late, 1 down
 Machines: 5 at first, 5 left, 4 in use
+Originals that may still be writing: dealing desk
 Times are counted from the earthquake.
 
 Functions
