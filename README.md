@@ -30,6 +30,10 @@ how old it was when the function returned. The machines that a function "needs" 
 that higher functions already keep running, as they do Loan servicing's ledger. A table of systems
 then sets the time of each cutoff beside the time that its replacement first accepted writes.
 
+"Data lost" counts only what the earthquake lost. The drill doesn't follow writes accepted at the
+standby site, so "Data age" always counts from the copy made before the earthquake. If a function is
+given up and returns again, neither figure says what became of the business that it had done there.
+
 If any cutoff was given up, the summary at the top names each such system, needed or not, in the
 order of `systems`:
 
