@@ -103,6 +103,7 @@ test "the owner's plans with warm systems print the owner's accounts" with scena
     ("warm_stopped", "--timeline -"),
     ("warm_dependency", "-"),
     ("warm_first_instant", "-"),
+    ("warm_confirmed", "--timeline -"),
   )
   with_tool(() => {
     expect run_command(args, input: case_file("{name}.json"))
