@@ -71,10 +71,8 @@ fn history_of(plan: Plan) -> History {
     for id in wanted.keys().sorted_by(id => modeled_needs(plan.systems, [id]).size) {
       system = plan.systems[id]
       if system.depends_on.any(other => not picture.systems.has(other)) { continue }
-      faults = system.cutoff_faults.size
       is_started = began.get_or_insert(id, now) + system.startup_time <= now or never_off.has(id)
-      is_cut_off = faults < plan.cutoff_attempts and system.cutoff_time * (faults + 1) <= now
-      if is_started and is_cut_off { picture.systems.add(id) }
+      if is_started and is_cut_off(plan, system, now) { picture.systems.add(id) }
     }
 
     picture.functions =
@@ -111,6 +109,11 @@ fn History.explain(self, plan: Plan, ids: [SystemId]) -> Text {
 fn machines_left(plan: Plan, now: Duration) -> Int {
   lost = plan.aftershocks.sum(shock => if shock.at <= now { shock.machines_lost } else { 0 })
   max(plan.machines - lost, 0)
+}
+
+fn is_cut_off(plan: Plan, system: System, now: Duration) -> Bool {
+  faults = system.cutoff_faults.size
+  faults < plan.cutoff_attempts and system.cutoff_time * (faults + 1) <= now
 }
 
 fn is_hopeless(plan: Plan, function: Function, now: Duration) -> Bool {
@@ -210,7 +213,9 @@ fn site_lines(plan: Plan) -> List<(Duration, Text)> {
       }
 
       if system.depends_on.any(other => not picture.systems.has(other)) { continue }
-      first_words = if warm.has(id) {
+      first_words = if warm.has(id) and is_cut_off(plan, system, now) {
+        "replacement already running"
+      } else if warm.has(id) {
         "replacement already running, read-only until the cutoff is confirmed"
       } else {
         "replacement starting"

@@ -43,6 +43,22 @@ test "the timeline has just the model's lines" (drawn: Sketch, seed: u64) {
   expect printed.sorted() == modeled_timeline(plan).sorted()
 }
 
+test "a running replacement awaits its cutoff just when no earlier line confirmed it" (
+  drawn: Sketch,
+  seed: u64,
+) {
+  plan = each(drawn, linked_sketch(seed), warm_sketch(seed)).plan()
+  text = write(drill.run(plan))
+  for system in plan.systems {
+    var is_confirmed = false
+    for line in text.lines().filter(line => line.contains(" {system.name}: ")) {
+      is_running = line.contains("already running") or line.contains("replacement ready")
+      expect line.contains("until the cutoff") == (is_running and not is_confirmed)
+      if line.ends_with("cutoff confirmed") { is_confirmed = true }
+    }
+  }
+}
+
 test "a start follows the writes that it waited for, even against the order of the systems" {
   var plan = simple_plan(3, [1, 1, 1], [[0]], depends_on: [[1, 2], [2]])
   plan.systems[1].startup_time = 0s
