@@ -26,6 +26,7 @@
 9. A warm replacement that has never been off spends no time on its startup.
 10. A replacement that has been off never skips its startup.
 11. The summary names just those originals whose cutoffs were never confirmed.
+12. No line of the timeline awaits a cutoff that an earlier line confirmed.
 
 In every rule, a function needs the systems that it lists and all that they depend on, however
 indirectly.

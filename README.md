@@ -90,8 +90,9 @@ The timeline has this in the place of its "starting" and "ready" lines:
     ledger: replacement already running, read-only until the cutoff is confirmed
 
 One that depends on other systems first waits until they all accept writes, as any replacement does,
-and skips its startup then. In a late function's line, a skipped startup begins and finishes at that
-moment, or at 0s if there was no wait.
+and skips its startup then. If an earlier line has confirmed its cutoff, its own line says just
+"replacement already running". In a late function's line, a skipped startup begins and finishes when
+the wait ends, or at 0s if there was none.
 
 A warm system that the first choice doesn't need is off from the earthquake. Once it has been off,
 for that reason or because it was stopped, it needs its whole startup like any other.
@@ -151,8 +152,8 @@ they cover a new way, other than news, for a confirmed cutoff to reach the site.
 - That the order in which tasks run changes neither the account nor the timeline. Some orders are
   tried for each generated plan.
 - The timeline. The time and words of each line are compared with the model's on generated plans,
-  no line has a function back without all its systems, and no start is listed before the writes that
-  it waited for.
+  no line has a function back without all its systems or awaits a cutoff that an earlier line
+  confirmed, and no start is listed before the writes that it waited for.
 - That a late function's steps follow the right chain, and are each system's most recent.
 - That being warm changes no choice of functions, and makes no system later. Generated drills are
   compared with the same drills with nothing warm.

@@ -6,17 +6,25 @@ import ./journal { Change, Service }
 import ./plan { CutoffFault, Plan, SystemId }
 import ./standby { Original, Replacement }
 
+// What the lines so far have said of one system.
+data Told { is_cut_off: Bool = false, is_writable: Bool = false }
+
 pub fn write(outcome: Outcome) -> Text {
-  var rows = List<List<Text>>(), is_writable = List.filled(outcome.site.plan.systems.size, false)
+  var rows = List<List<Text>>(), told = List.filled(outcome.site.plan.systems.size, Told {})
   for event in outcome.journal.events {
-    if event.change is :replacement(id, state) { is_writable[id] = state is :writable }
-    rows.push([span(event.at), describe(outcome.site.plan, event.change, is_writable)])
+    match event.change {
+      :original(id, state) => told[id].is_cut_off = state is :cut_off(_)
+      :replacement(id, state) => told[id].is_writable = state is :writable
+      else => {}
+    }
+
+    rows.push([span(event.at), describe(outcome.site.plan, event.change, told)])
   }
 
   account.section("Timeline", unicode.format_table(rows, [:right]))
 }
 
-fn describe(plan: Plan, change: Change, is_writable: [Bool]) -> Text {
+fn describe(plan: Plan, change: Change, told: [Told]) -> Text {
   match change {
     :aftershock(lost, left) => "AFTERSHOCK: {machines(lost)} lost, {left.with_commas()} left"
     :function(rank, service) => "{plan.functions[rank].name}: {service_text(service)}"
@@ -24,7 +32,7 @@ fn describe(plan: Plan, change: Change, is_writable: [Bool]) -> Text {
       "  {plan.systems[id].name}: cutoff attempt {attempt} {fault_text(fault)}"
     :original(id, state) => "  {plan.systems[id].name}: {original_text(state)}"
     :replacement(id, state) =>
-      "  {plan.systems[id].name}: {replacement_text(plan, id, state, is_writable)}"
+      "  {plan.systems[id].name}: {replacement_text(plan, id, state, told)}"
   }
 }
 
@@ -48,16 +56,17 @@ table original_text(state: Original) -> Str {
   :given_up    => "cutoff given up, original may still be writing"
 }
 
-fn replacement_text(plan: Plan, id: SystemId, state: Replacement, is_writable: [Bool]) -> Text {
+fn replacement_text(plan: Plan, id: SystemId, state: Replacement, told: [Told]) -> Text {
   match state {
     :off => "replacement stopped"
     :waiting(_) => {
-      awaited = plan.systems[id].depends_on.filter(dependency => not is_writable[dependency])
+      awaited = plan.systems[id].depends_on.filter(dependency => not told[dependency].is_writable)
       names = awaited.map(dependency => plan.systems[dependency].name).join(", ")
       "replacement waiting for {names}"
     }
     :starting(_) => "replacement starting"
     :read_only => "replacement ready, read-only until the cutoff is confirmed"
+    :already_running if told[id].is_cut_off => "replacement already running"
     :already_running => "replacement already running, read-only until the cutoff is confirmed"
     :writable => "replacement accepts writes"
   }

@@ -82,7 +82,7 @@ test "a warm replacement waits for its dependency's writes, and then has no star
     " 0s    s1: replacement waiting for s2",
     " 0s    s2: replacement starting",
     "10m    s2: replacement accepts writes",
-    "10m    s1: replacement already running, read-only until the cutoff is confirmed",
+    "10m    s1: replacement already running",
     "10m    s1: replacement accepts writes",
     "10m    s0: replacement already running, read-only until the cutoff is confirmed",
     "12m    s0: replacement accepts writes",
