@@ -127,3 +127,21 @@ test "the owner's plans with cutoffs that are given up print the owner's warning
       == CommandResult { exit_code: 0, stdout: case_file("{name}.txt") }
   })
 }
+
+test "the owner's plan with invisible characters prints the owner's account" with scenarios {
+  with_tool(() => {
+    expect run_command("-", input: case_file("invisible_matched.json"))
+      == CommandResult { exit_code: 0, stdout: case_file("invisible_matched.txt") }
+  })
+}
+
+test "the owner's plans with a hidden repeat or blank are refused" with scenarios {
+  (name, message) = each(
+    ("invisible_repeated", `two systems are named "ledger"`),
+    ("invisible_blank", `"functions[0].name": must be a name with no control characters`),
+  )
+  with_tool(() => {
+    expect run_command("-", input: case_file("{name}.json"))
+      == CommandResult { exit_code: 2, stderr: "drill: invalid plan: {message}\n" }
+  })
+}
