@@ -1,3 +1,4 @@
+import random
 import ./samples { Sketch, linked_sketch }
 
 const example = `{"machines": 4,`
@@ -146,4 +147,67 @@ test "a function needs what the model says, in the same order" (drawn: Sketch, s
   expect plan == sketch.plan()
   expect plan.functions.map(function => function.needs.keys())
     == sketch.plan().functions.map(function => function.needs.keys())
+}
+
+// Every default-ignorable character, apart from the marks that change text's direction.
+const invisibles: List<Text> = List
+  .filled_by(0xe1000, code => u32(code))
+  .filter(code => code is not (0x61c | 0x200e | 0x200f | 0x202a..=0x202e | 0x2066..=0x2069))
+  .filter_map(code => Char.of(code))
+  .filter(c => unicode.is_default_ignorable(c))
+  .map(c => "{c}")
+
+// The name with invisible characters before, between and after its own.
+fn pasted(name: Str, edit rng: random.Rng) -> Text {
+  var pieces = name.char_list().map(c => "{c}")
+  for _ in 0..rng.below(4) {
+    // Those that people meet are among the first few, and the rest are mostly unassigned.
+    count = if rng.below(2) == 0 { 64 } else { invisibles.size }
+    pieces.insert(rng.below(pieces.size + 1), invisibles[rng.below(count)])
+  }
+
+  pieces.join("")
+}
+
+// Those in one group are the same name, and no others are.
+const spellings: List<List<Text>> = [
+  ["Kredi", " kredi ", "KREDI"],
+  ["KRED\u{130}"],
+  ["Kr\u{e9}di", "KRE\u{301}DI"],
+  ["Kre di"],
+]
+
+test "invisible characters never change whether two names are the same" (seed: u64) {
+  var rng = random.new(seed)
+  for group in spellings {
+    for spelling in spellings.flat_map(names => names) {
+      name = pasted(group[rng.below(group.size)], edit rng)
+      other = pasted(spelling, edit rng)
+      is_same = group.has(spelling)
+
+      needs = example.replace(`"name": "cards"`, "\"name\": \"{name}\"").replace("cards", other)
+      expect is_accepted(needs) == is_same
+      if is_same { expect parse(needs).systems[1].name == name }
+      expect is_accepted(linked_plan([(name, ""), ("b", "\"{other}\"")])) == is_same
+      expect is_accepted(linked_plan([(name, ""), (other, "")])) == not is_same
+      expect is_accepted(example.replace("Cash", name).replace("Loans", other)) == not is_same
+    }
+  }
+}
+
+fn is_accepted(source: Str) -> Bool {
+  _ = parse(source) catch _ { return false }
+  true
+}
+
+test "a name of only spaces and invisible characters is refused as blank" (seed: u64) {
+  var rng = random.new(seed)
+  name = each("Loans", "Ledger", "cards")
+  expect refusal(name, pasted(each("", " ", "\u{a0} "), edit rng)) == refusal(name, " ")
+  expect refusal(name, " ").ends_with("must be a name with no control characters")
+}
+
+test "a mark that changes the direction of text is refused, though it's invisible" {
+  expect refusal("Loans", "Loans" + each(`\u061c`, `\u200e`, `\u202e`, `\u2066`))
+    == `"functions[1].name": must be a name with no control characters`
 }
