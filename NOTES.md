@@ -71,7 +71,11 @@ indirectly.
 - A function is judged by its last return, and is on time if that's at or before its deadline. If it
   returned and was then given up for good, it's down.
 - A deadline never affects the choice: a function that will be late is still recovered.
-- Names are matched regardless of case and of spaces at either end.
+- Names are matched, and checked for repeats, without Unicode's default-ignorable characters, such as
+  U+200B, and then regardless of case and of spaces at either end. Each prints as its own entry
+  writes it.
+- A name is refused if it has only those characters and spaces, or has any control character. A mark
+  that changes the direction of text, such as U+200E, counts as a control character.
 - A function has to need at least one system.
 - A plan is refused if it has an unknown field or name, a loop of dependencies, or totals too large
   to count, such as the startups along a chain. That goes even for systems that nothing needs.

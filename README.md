@@ -158,7 +158,7 @@ they cover a new way, other than news, for a confirmed cutoff to reach the site.
 - That being warm changes no choice of functions, and makes no system later. Generated drills are
   compared with the same drills with nothing warm.
 - That each printed time reads back as the same time.
-- Reading the plan, and refusing a bad one, such as one with a loop.
+- Reading the plan, matching its names, and refusing a bad one, such as one with a loop.
 
 ## What's checked at run time
 The command fails, and prints no account, if a retained function isn't back at the end, if a late

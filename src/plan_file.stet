@@ -13,7 +13,18 @@ pub data InvalidPlan { message: Text }
 type Name = Text where is_name(it), "must be a name with no control characters"
 
 fn is_name(text: Str) -> Bool {
-  not unicode.trim(text).is_empty() and not text.char_list().any(c => c.is_unsafe_to_print())
+  not name_key(text).is_empty() and not text.char_list().any(c => c.is_unsafe_to_print())
+}
+
+// Two names are the same if their keys are. Invisible characters go first, since one could hide a
+// space at the end, or keep an accent from its letter.
+fn name_key(name: Str) -> Text {
+  var visible = ""
+  for c in name.chars {
+    if not unicode.is_default_ignorable(c) { visible.push_char(c) }
+  }
+
+  unicode.name_key(visible)
 }
 
 data Span { length: Elapsed }
@@ -58,7 +69,7 @@ pub fn parse(source: [u8]) -> Plan {
   check_unique("functions", file.functions.map(entry => entry.name))
 
   var ids = Map<Text, SystemId>()
-  for id, entry in file.systems { ids[unicode.name_key(entry.name)] = id }
+  for id, entry in file.systems { ids[name_key(entry.name)] = id }
 
   systems = file.systems.map(entry => entry.system(ids))
   order = startup_order(systems)
@@ -80,7 +91,7 @@ pub fn parse(source: [u8]) -> Plan {
 fn check_unique(kind: Str, names: [Name]) {
   var seen = Set<Text>()
   for name in names {
-    if not seen.add(unicode.name_key(name)) {
+    if not seen.add(name_key(name)) {
       fail InvalidPlan { message: "two {kind} are named \"{name}\"" }
     }
   }
@@ -114,7 +125,7 @@ fn FunctionEntry.function(self, ids: Map<Text, SystemId>, systems: [System]) -> 
 fn find_systems(names: [Name], ids: Map<Text, SystemId>, context: Str) -> Set<SystemId> {
   var found = Set<SystemId>()
   for name in names {
-    id = ids.get(unicode.name_key(name))
+    id = ids.get(name_key(name))
       else fail InvalidPlan { message: "{context} \"{name}\", which isn't among the systems" }
 
     found.add(id)
