@@ -1,13 +1,7 @@
 # Notes
 
 ## Open questions about the spec
-- **May a warm replacement run before the systems that it depends on accept writes?** The ticket on
-  warm replacements has each one read-only from 0s, and accepting writes the moment that its cutoff
-  is confirmed. For one with dependencies that would break rule 7, which the ticket doesn't name, so
-  rule 7 is kept. Such a replacement waits like any other, and skips its startup when the wait ends.
-  That's when it gets its "already running" line, even if its cutoff is already confirmed. It's also
-  when its startup counts as begun and finished in "Why functions were late", since counting from 0s
-  would blame its cutoff for time that it spent waiting.
+None.
 
 ## Rules that must always hold
 1. A replacement never accepts writes until the original is confirmed cut off. Silence confirms
@@ -62,18 +56,23 @@ indirectly.
 - A warm system that the first choice needs takes its machines as usual. With no dependencies, it's
   read-only from 0s, and its startup counts as begun and finished then. Its "already running" line
   takes the place of "starting", and it gets no "ready" line.
+- A warm replacement waits for its dependencies' writes, like any other. When the wait ends, it gets
+  its "already running" line, and its startup counts as begun and finished.
 - A warm system that the first choice doesn't need is off from the earthquake, with no machines and
-  no line. One that's stopped has been off too, even at 0s. Waiting isn't being off.
+  no line. One that's stopped has been off too, even at 0s. Once it has been off, even for no time, it
+  needs its whole startup. Waiting isn't being off.
 - Being warm never affects which functions are chosen, the age of a copy, or whether a plan is too
   long for the clock.
 - The aftershocks of one instant count as one, and take no more machines than are left.
 - Within one instant, aftershocks and cutoffs count before startups that finish.
 - A function is judged by its last return, and is on time if that's at or before its deadline. If it
   returned and was then given up for good, it's down.
+- A late function's line is never shortened, however long its chain.
 - A deadline never affects the choice: a function that will be late is still recovered.
 - Names are matched, and checked for repeats, without Unicode's default-ignorable characters, such as
   U+200B, and then regardless of case and of spaces at either end. Each prints as its own entry
   writes it.
+- Case follows Unicode's default rules, so `KREDİ` and `Kredi` differ.
 - A name is refused if it has only those characters and spaces, or has any control character. A mark
   that changes the direction of text, such as U+200E, counts as a control character.
 - A function has to need at least one system.
