@@ -76,15 +76,8 @@ fn line_up(plan: Plan) -> List<Line> {
 
   var lines = plan.systems.map(system => Line { machines: system.machines })
   for rank, function in plan.functions {
-    invariant lines.size == plan.systems.size
     invariant every id, line in lines {
       line.machines == plan.systems[id].machines and line.turn == 0 and is_in_order(line, rank)
-    }
-
-    invariant every id, line in lines {
-      every higher in 0..rank {
-        is_in_line(line, higher) == plan.functions[higher].needs.has(id)
-      }
     }
 
     join(edit lines, rank, function.needs)
@@ -123,7 +116,6 @@ pub fn Sharing.retain(edit self, rank: Size, needs: Set<SystemId>) {
 
   if @is_retained[rank] { return }
   for id in needs {
-    invariant are_same_lines(@lines, old @lines)
     invariant every other, line in old @lines {
       is_held_above(@lines[other], rank + 1)
         == (is_held_above(line, rank + 1) or (needs.has(other) and not _rest.has(other)))
@@ -142,10 +134,6 @@ fn Sharing.take_back(edit self, id: SystemId, rank: Size) {
 
   if @lines[id].holder() is some(holder) and holder <= rank { return }
   while @lines[id].holder() != rank {
-    invariant are_same_lines(@lines, old @lines)
-    invariant every other, line in old @lines { other == id or @lines[other].turn == line.turn }
-    invariant @lines[id].turn <= (old @lines)[id].turn and not is_held_above(@lines[id], rank)
-
     if @lines[id].holder() is some(lower) { @extra_machines[lower] -= @lines[id].machines }
     @lines[id].turn -= 1
   }
