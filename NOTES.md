@@ -73,8 +73,8 @@ indirectly.
   U+200B, and then regardless of case and of spaces at either end. Each prints as its own entry
   writes it.
 - Case follows Unicode's default rules, so `KREDİ` and `Kredi` differ.
-- A name is refused if it has only those characters and spaces, or has any control character. A mark
-  that changes the direction of text, such as U+200E, counts as a control character.
+- A name is refused if it has only default-ignorable characters and spaces, or has any control
+  character. A mark that changes the direction of text, such as U+200E, is a control character.
 - A function has to need at least one system.
 - A plan is refused if it has an unknown field or name, a loop of dependencies, or totals too large
   to count, such as the startups along a chain. That goes even for systems that nothing needs.
