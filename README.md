@@ -26,7 +26,8 @@ Part of that account:
     Online banking: web portal given machines at 45m, web portal up at 1h20m
 
 *Data lost* is how old the function's oldest copy was when the earthquake struck, and *Data age* is
-how old it was when the function returned. The machines that a function "needs" leave out any system
+how old it was when the function returned, even if a system that it shares accepted writes earlier.
+The machines that a function "needs" leave out any system
 that higher functions already keep running, as they do Loan servicing's ledger. A table of systems
 then sets the time of each cutoff beside the time that its replacement first accepted writes.
 
@@ -73,7 +74,7 @@ what "needs" means in the account and in every rule below. A replacement takes i
 as it's needed, and then waits until all that it depends on accept writes. test/cases has some plans
 with their accounts.
 
-Each late function has a line about its last return:
+Each late function has a line about its last return, which is never shortened:
 
     Cash: ledger cut off at 20m, ledger up at 20m, cards up at 35m
 
@@ -95,7 +96,8 @@ and skips its startup then. If an earlier line has confirmed its cutoff, its own
 the wait ends, or at 0s if there was none.
 
 A warm system that the first choice doesn't need is off from the earthquake. Once it has been off,
-for that reason or because it was stopped, it needs its whole startup like any other.
+for that reason or because it was stopped, it needs its whole startup like any other. Being warm never
+affects which functions are chosen, or the age of a copy.
 
 ## What's proved
 The standby site acts on *news*: that a cutoff was confirmed or given up, that a startup finished, or
