@@ -10,6 +10,22 @@ fn with_tool(scene: fn()) {
   scenarios.run(main, autostart: false, files: [("bank.json", bank)], scene)
 }
 
+// A case is a plan, NAME.json. Unless it's refused, NAME.txt has all that the command prints for
+// it.
+fn case_file(name: Str) -> Text {
+  file = cases.first_where(file => file.0 == name) else panic("there's no such case")
+  file.1.utf8_lossy()
+}
+
+fn expect_printed(name: Str, args: Str) {
+  with_tool(() => {
+    expect run_command(args, input: case_file("{name}.json"))
+      == CommandResult { exit_code: 0, stdout: case_file("{name}.txt") }
+  })
+}
+
+// Reading and writing
+
 test "a plan is read from a file or from standard input" with scenarios {
   with_tool(() => {
     ran = run_command("bank.json")
@@ -21,6 +37,35 @@ test "a plan is read from a file or from standard input" with scenarios {
   })
 }
 
+test "an account that can't be written is a failure" with scenarios {
+  with_tool(() => {
+    process = scenarios.start_command("bank.json")
+    process.close_output()
+    expect process.wait_for_exit(1m) == 1
+  })
+}
+
+// The account
+
+test "a plan prints its whole account" with scenarios {
+  name = each(
+    "diamond",
+    "shared_dependency",
+    "blocked_dependency",
+    "second_return",
+    "ties",
+    "warm_faults",
+    "warm_unchosen",
+    "warm_dependency",
+    "warm_first_instant",
+    "writing_unneeded",
+    "writing_two",
+    "writing_chain",
+    "invisible_matched",
+  )
+  expect_printed(name, "-")
+}
+
 test "the whole printed account matches the model" (sketch: Sketch) with scenarios {
   with_tool(() => {
     expect run_command("-", input: sketch.json())
@@ -28,10 +73,40 @@ test "the whole printed account matches the model" (sketch: Sketch) with scenari
   })
 }
 
+test "an empty plan has an empty account" with scenarios {
+  with_tool(() => {
+    ran = run_command("-", input: `{"machines": 0, "systems": [], "functions": []}`)
+    expect ran.exit_code == 0 and ran.stdout.starts_with("Functions: 0 on time, 0 late, 0 down\n")
+  })
+}
+
+// The timeline
+
+test "a plan prints its whole timeline" with scenarios {
+  name = each("waiting", "warm_ledger", "warm_stopped", "warm_confirmed")
+  expect_printed(name, "--timeline -")
+}
+
 test "--timeline adds the events after the account" with scenarios {
   with_tool(() => {
     added = run_command("--timeline bank.json").stdout.strip_prefix(run_command("bank.json").stdout)
     expect added is some(text) and text.contains("2h  AFTERSHOCK: 3 machines lost, 21 left\n")
+  })
+}
+
+// Refusals
+
+test "a bad plan is refused with its reason" with scenarios {
+  (name, message) = each(
+    ("loop", `a loop of dependencies runs through "keys", "sign-in", "network"`),
+    ("unknown_dependency", `"ledger" depends on "vault", which isn't among the systems`),
+    ("warm_invalid", `"systems[0].warm": must be true or false`),
+    ("invisible_repeated", `two systems are named "ledger"`),
+    ("invisible_blank", `"functions[0].name": must be a name with no control characters`),
+  )
+  with_tool(() => {
+    expect run_command("-", input: case_file("{name}.json"))
+      == CommandResult { exit_code: 2, stderr: "drill: invalid plan: {message}\n" }
   })
 }
 
@@ -46,102 +121,10 @@ test "a plan that's missing or invalid is refused" with scenarios {
   })
 }
 
-test "an empty plan has an empty account" with scenarios {
-  with_tool(() => {
-    ran = run_command("-", input: `{"machines": 0, "systems": [], "functions": []}`)
-    expect ran.exit_code == 0 and ran.stdout.starts_with("Functions: 0 on time, 0 late, 0 down\n")
-  })
-}
-
-test "an account that can't be written is a failure" with scenarios {
-  with_tool(() => {
-    process = scenarios.start_command("bank.json")
-    process.close_output()
-    expect process.wait_for_exit(1m) == 1
-  })
-}
-
 test "a damaged plan is either refused or drilled to its end" (position: u16, new_byte: u8?) {
   var input = copy bank.bytes
   index = Int(position) % input.size
   if new_byte is some(byte) { input[index] = byte } else { input.truncate(index) }
   plan = plan_file.parse(input) catch _ { return }
   expect account.write(drill.run(plan)).starts_with("Functions: ")
-}
-
-fn case_file(name: Str) -> Text {
-  file = cases.first_where(file => file.0 == name) else panic("there's no such case")
-  file.1.utf8_lossy()
-}
-
-test "the owner's plans with dependencies print the owner's accounts" with scenarios {
-  name =
-    each("diamond", "waiting", "blocked_dependency", "shared_dependency", "second_return", "ties")
-  args = if name == "waiting" { "--timeline -" } else { "-" }
-  with_tool(() => {
-    expect run_command(args, input: case_file("{name}.json"))
-      == CommandResult { exit_code: 0, stdout: case_file("{name}.txt") }
-  })
-}
-
-test "the owner's plans with bad dependencies are refused" with scenarios {
-  (name, message) = each(
-    ("loop", `a loop of dependencies runs through "keys", "sign-in", "network"`),
-    ("unknown_dependency", `"ledger" depends on "vault", which isn't among the systems`),
-  )
-  with_tool(() => {
-    expect run_command("-", input: case_file("{name}.json"))
-      == CommandResult { exit_code: 2, stderr: "drill: invalid plan: {message}\n" }
-  })
-}
-
-test "the owner's plans with warm systems print the owner's accounts" with scenarios {
-  (name, args) = each(
-    ("warm_ledger", "--timeline -"),
-    ("warm_faults", "-"),
-    ("warm_unchosen", "-"),
-    ("warm_stopped", "--timeline -"),
-    ("warm_dependency", "-"),
-    ("warm_first_instant", "-"),
-    ("warm_confirmed", "--timeline -"),
-  )
-  with_tool(() => {
-    expect run_command(args, input: case_file("{name}.json"))
-      == CommandResult { exit_code: 0, stdout: case_file("{name}.txt") }
-  })
-}
-
-test "the owner's plan with a bad value of warm is refused" with scenarios {
-  with_tool(() => {
-    expect run_command("-", input: case_file("warm_invalid.json")) == CommandResult {
-      exit_code: 2,
-      stderr: "drill: invalid plan: \"systems[0].warm\": must be true or false\n",
-    }
-  })
-}
-
-test "the owner's plans with cutoffs that are given up print the owner's warnings" with scenarios {
-  name = each("writing_unneeded", "writing_two", "writing_chain")
-  with_tool(() => {
-    expect run_command("-", input: case_file("{name}.json"))
-      == CommandResult { exit_code: 0, stdout: case_file("{name}.txt") }
-  })
-}
-
-test "the owner's plan with invisible characters prints the owner's account" with scenarios {
-  with_tool(() => {
-    expect run_command("-", input: case_file("invisible_matched.json"))
-      == CommandResult { exit_code: 0, stdout: case_file("invisible_matched.txt") }
-  })
-}
-
-test "the owner's plans with a hidden repeat or blank are refused" with scenarios {
-  (name, message) = each(
-    ("invisible_repeated", `two systems are named "ledger"`),
-    ("invisible_blank", `"functions[0].name": must be a name with no control characters`),
-  )
-  with_tool(() => {
-    expect run_command("-", input: case_file("{name}.json"))
-      == CommandResult { exit_code: 2, stderr: "drill: invalid plan: {message}\n" }
-  })
 }
