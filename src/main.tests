@@ -49,6 +49,8 @@ test "an account that can't be written is a failure" with scenarios {
 
 test "a plan prints its whole account" with scenarios {
   name = each(
+    "empty",
+    "room_freed_by_cutoff",
     "diamond",
     "shared_dependency",
     "blocked_dependency",
@@ -73,17 +75,18 @@ test "the whole printed account matches the model" (sketch: Sketch) with scenari
   })
 }
 
-test "an empty plan has an empty account" with scenarios {
-  with_tool(() => {
-    ran = run_command("-", input: `{"machines": 0, "systems": [], "functions": []}`)
-    expect ran.exit_code == 0 and ran.stdout.starts_with("Functions: 0 on time, 0 late, 0 down\n")
-  })
-}
-
 // The timeline
 
 test "a plan prints its whole timeline" with scenarios {
-  name = each("waiting", "warm_ledger", "warm_stopped", "warm_confirmed")
+  name = each(
+    "shared_system",
+    "aftershocks_together",
+    "stopped_together",
+    "waiting",
+    "warm_ledger",
+    "warm_stopped",
+    "warm_confirmed",
+  )
   expect_printed(name, "--timeline -")
 }
 
@@ -98,9 +101,15 @@ test "--timeline adds the events after the account" with scenarios {
 
 test "a bad plan is refused with its reason" with scenarios {
   (name, message) = each(
+    (
+      "unknown_field",
+      `"systems[0]": line 4: cutoff_fault isn't allowed here. Did you mean cutoff_faults?`,
+    ),
+    ("no_needs", `"Cash" must need at least one system`),
     ("loop", `a loop of dependencies runs through "keys", "sign-in", "network"`),
     ("unknown_dependency", `"ledger" depends on "vault", which isn't among the systems`),
     ("warm_invalid", `"systems[0].warm": must be true or false`),
+    ("turkish_capital", `"Lending" needs "Kredi", which isn't among the systems`),
     ("invisible_repeated", `two systems are named "ledger"`),
     ("invisible_blank", `"functions[0].name": must be a name with no control characters`),
   )

@@ -1,0 +1,5 @@
+{
+  "machines": 0,
+  "systems": [],
+  "functions": []
+}
