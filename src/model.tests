@@ -1,13 +1,18 @@
 // What a sketch's drill should do and print, worked out from the plan alone. It must share no code
 // with the drill, or one slip would change both.
+//
+// The rules come first, and make a history of the site with no tasks and no news. The timeline and
+// the account then only put that history into words.
 import unicode
-import ./plan { Function, Plan, System, SystemId }
+import ./plan { Plan, System, SystemId }
 
-// What accepts writes, and what's in service.
-pub data Picture { systems: Set<Int> = Set(), functions: Set<Int> = Set() }
+// The rules
 
 // No sketch has anything left to do by then.
 pub const last_minute = 45
+
+// The first choice is made at 0s but before any news, so it has a minute of its own.
+const first_choice = -1
 
 // The listed systems, and then each other system that one of them leads to.
 pub fn modeled_needs(systems: [System], listed: [SystemId]) -> Set<SystemId> {
@@ -23,110 +28,162 @@ fn leads_to(systems: [System], from: SystemId, to: SystemId) -> Bool {
   from == to or systems[from].depends_on.any(next => leads_to(systems, next, to))
 }
 
-// The maps have the systems that are running at the end.
-data History {
-  pictures: List<Picture>,
-  placed: Map<SystemId, Duration>,  // When each took its machines.
-  began: Map<SystemId, Duration>,   // When its startup began.
-  warm: List<Set<SystemId>>,        // For each minute, the warm systems that have never been off.
-}
-
-pub fn modeled(plan: Plan) -> List<Picture> { history_of(plan).pictures }
-
-// The systems that are wanted at this time, and the ranks of the functions that want them.
-fn choice_at(plan: Plan, now: Duration) -> (Set<SystemId>, List<Int>) {
-  var wanted = Set<SystemId>(), retained = List<Int>()
-  for rank, function in plan.functions {
-    together = wanted.union(function.needs)
-    if not is_hopeless(plan, function, now)
-        and machines_of(plan, together) <= machines_left(plan, now) {
-      wanted = together
-      retained.push(rank)
-    }
-  }
-
-  (wanted, retained)
-}
-
-// The warm systems that the first choice needs. It's made before any news, as if at minute -1.
-fn first_warm(plan: Plan) -> Set<SystemId> {
-  Set.of(choice_at(plan, -1m).0.keys().filter(id => plan.systems[id].is_warm))
-}
-
-// A plain model with no tasks and no news, which works out each minute from the plan.
-fn history_of(plan: Plan) -> History {
-  var pictures = List<Picture>(), warm = List<Set<SystemId>>(), never_off = first_warm(plan)
-  var placed = Map<SystemId, Duration>(), began = Map<SystemId, Duration>()
-  for minute in 0..=last_minute {
-    now = 1m * minute
-    (wanted, retained) = choice_at(plan, now)
-    never_off = never_off.intersection(wanted)
-    warm.push(never_off)
-
-    var picture = Picture {}
-    placed = Map.of(wanted.keys(), id => (id, placed.get(id) else now))
-    began.retain((id, _) => wanted.has(id))
-
-    // A system leads to more systems than any that it depends on, so it comes after those.
-    for id in wanted.keys().sorted_by(id => modeled_needs(plan.systems, [id]).size) {
-      system = plan.systems[id]
-      if system.depends_on.any(other => not picture.systems.has(other)) { continue }
-      is_started = began.get_or_insert(id, now) + system.startup_time <= now or never_off.has(id)
-      if is_started and is_cut_off(plan, system, now) { picture.systems.add(id) }
-    }
-
-    picture.functions =
-      Set.of(retained.filter(rank => plan.functions[rank].needs.all(id => picture.systems.has(id))))
-    pictures.push(picture)
-  }
-
-  History { pictures, placed, began, warm }
-}
-
-fn History.up_at(self, id: SystemId) -> Duration {
-  last_down = @pictures.find_last_where(picture => not picture.systems.has(id)) else -1
-  1m * (last_down + 1)
-}
-
-// What led to the last of these systems being up.
-fn History.explain(self, plan: Plan, ids: [SystemId]) -> Text {
-  tied = ids.filter(one => ids.all(other => @up_at(other) <= @up_at(one)))
-  id = tied.sorted()[0]
-  system = plan.systems[id]
-  confirmed = system.cutoff_time * (system.cutoff_faults.size + 1)
-  finished = if @warm[last_minute].has(id) { @began[id] } else { @began[id] + system.startup_time }
-  cause = if confirmed > finished {
-    "{system.name} cut off at {clock_text(confirmed)}"
-  } else if @began[id] > @placed[id] {
-    @explain(plan, system.depends_on)
-  } else {
-    "{system.name} given machines at {clock_text(@placed[id])}"
-  }
-
-  "{cause}, {system.name} up at {clock_text(@up_at(id))}"
-}
-
 fn machines_left(plan: Plan, now: Duration) -> Int {
   lost = plan.aftershocks.sum(shock => if shock.at <= now { shock.machines_lost } else { 0 })
   max(plan.machines - lost, 0)
 }
 
-fn is_cut_off(plan: Plan, system: System, now: Duration) -> Bool {
-  faults = system.cutoff_faults.size
-  faults < plan.cutoff_attempts and system.cutoff_time * (faults + 1) <= now
+fn machines_of(plan: Plan, ids: Set<SystemId>) -> Int {
+  ids.keys().sum(id => plan.systems[id].machines)
 }
 
-fn is_hopeless(plan: Plan, function: Function, now: Duration) -> Bool {
-  function.needs.any(id => {
+// How an original's cutoff ends. If it isn't confirmed, it's given up.
+data Cutoff { failures: Int, is_confirmed: Bool, end: Duration }
+
+fn cutoff_of(plan: Plan, id: SystemId) -> Cutoff {
+  system = plan.systems[id]
+  failures = min(system.cutoff_faults.size, plan.cutoff_attempts)
+  is_confirmed = failures < plan.cutoff_attempts
+  attempts = if is_confirmed { failures + 1 } else { failures }
+  Cutoff { failures, is_confirmed, end: system.cutoff_time * attempts }
+}
+
+fn Cutoff.is_confirmed_by(self, now: Duration) -> Bool { @is_confirmed and @end <= now }
+
+fn Cutoff.is_given_up_by(self, now: Duration) -> Bool { not @is_confirmed and @end <= now }
+
+type Decision = retained | blocked(by: List<SystemId>) | no_room(needed: Int, free: Int)
+
+// A decision for each function, and the systems that the retained ones need.
+fn choice_at(plan: Plan, now: Duration) -> (List<Decision>, Set<SystemId>) {
+  var decisions = List<Decision>(), wanted = Set<SystemId>()
+  for function in plan.functions {
+    given_up = function.needs.keys().filter(id => cutoff_of(plan, id).is_given_up_by(now))
+    needed = machines_of(plan, function.needs.difference(wanted))
+    free = machines_left(plan, now) - machines_of(plan, wanted)
+    if not given_up.is_empty() {
+      decisions.push(:blocked(given_up))
+    } else if needed > free {
+      decisions.push(:no_room(needed, free))
+    } else {
+      decisions.push(:retained)
+      wanted.add_all(function.needs)
+    }
+  }
+
+  (decisions, wanted)
+}
+
+// When a replacement reached each step since it was last off. It's none for a step still to come.
+data Replacement {
+  is_warm: Bool,
+  placed: Duration,            // It took its machines.
+  began: Duration? = none,     // Its startup began.
+  finished: Duration? = none,  // Its startup ended.
+  up: Duration? = none,        // It accepted writes.
+}
+
+// The site at the end of a minute. By default, it's the site before the first choice.
+data Site {
+  minute: Int = first_choice - 1,
+  decisions: List<Decision> = [],
+  replacements: Map<SystemId, Replacement> = Map(),  // Those that aren't off.
+}
+
+fn Site.now(self) -> Duration { 1m * @minute }
+
+// The time that the drill's clock shows.
+fn Site.clock(self) -> Duration { max(@now(), 0s) }
+
+fn Site.is_up(self, id: SystemId) -> Bool {
+  @replacements.get(id) is some(replacement) and replacement.up is not none
+}
+
+fn Site.is_back(self, plan: Plan, rank: Int) -> Bool {
+  @decisions.get(rank) is some(:retained) and plan.functions[rank].needs.all(id => @is_up(id))
+}
+
+// The site a minute later.
+fn Site.next(self, plan: Plan) -> Site {
+  var site = Site { minute: @minute + 1 }
+  now = site.now()
+  (decisions, wanted) = choice_at(plan, now)
+  site.decisions = decisions
+
+  // A system leads to more systems than any that it depends on, so it comes after those.
+  for id in wanted.keys().sorted_by(id => modeled_needs(plan.systems, [id]).size) {
     system = plan.systems[id]
-    system.cutoff_faults.size >= plan.cutoff_attempts
-      and system.cutoff_time * plan.cutoff_attempts <= now
+    var replacement = @replacements.get(id) else Replacement {
+      is_warm: system.is_warm and site.minute == first_choice,
+      placed: site.clock(),
+    }
+
+    if system.depends_on.all(other => site.is_up(other)) {
+      began = replacement.began else site.clock()
+      finish = if replacement.is_warm { began } else { began + system.startup_time }
+      cutoff = cutoff_of(plan, id)
+      replacement.began = began
+      if finish <= now { replacement.finished = finish }
+      if finish <= now and cutoff.is_confirmed_by(now) { replacement.up = max(finish, cutoff.end) }
+    }
+
+    site.replacements[id] = replacement
+  }
+
+  site
+}
+
+// The site after each minute, from the first choice to the last minute.
+fn history_of(plan: Plan) -> List<Site> {
+  var site = Site {}, history = List<Site>()
+  while site.minute < last_minute {
+    site = site.next(plan)
+    history.push(site)
+  }
+
+  history
+}
+
+// What accepts writes, and what's in service.
+pub data Picture { systems: Set<Int> = Set(), functions: Set<Int> = Set() }
+
+// A picture of each minute from 0 to the last.
+pub fn modeled(plan: Plan) -> List<Picture> {
+  history_of(plan).filter(site => site.minute != first_choice).map(site => {
+    var picture = Picture {}
+    for id in 0..plan.systems.size {
+      if site.is_up(id) { picture.systems.add(id) }
+    }
+
+    for rank in 0..plan.functions.size {
+      if site.is_back(plan, rank) { picture.functions.add(rank) }
+    }
+
+    picture
   })
 }
 
+// The timeline
+
 // The time and the words of every line of the timeline, in no particular order.
 pub fn modeled_timeline(plan: Plan) -> List<(Text, Text)> {
-  lines = aftershock_lines(plan) + cutoff_lines(plan) + site_lines(plan)
+  var lines = aftershock_lines(plan) + cutoff_lines(plan), earlier = Site {}
+  for site in history_of(plan) {
+    for rank, function in plan.functions {
+      for words in function_changes(plan, rank, earlier, site) {
+        lines.push((site.clock(), "{function.name}: {words}"))
+      }
+    }
+
+    for id, system in plan.systems {
+      for words in replacement_changes(plan, id, earlier, site) {
+        lines.push((site.clock(), "{system.name}: replacement {words}"))
+      }
+    }
+
+    earlier = site
+  }
+
   lines.map(((at, words)) => (clock_text(at), words))
 }
 
@@ -139,186 +196,216 @@ fn aftershock_lines(plan: Plan) -> List<(Duration, Text)> {
 
 fn cutoff_lines(plan: Plan) -> List<(Duration, Text)> {
   var lines = List<(Duration, Text)>()
-  for system in plan.systems {
-    for attempt in 1..=plan.cutoff_attempts {
-      at = system.cutoff_time * attempt
-      fault = system.cutoff_faults.get(attempt - 1) else {
-        lines.push((at, "{system.name}: original refused a test write, cutoff confirmed"))
-        break
+  for id, system in plan.systems {
+    cutoff = cutoff_of(plan, id)
+    for attempt in 1..=cutoff.failures {
+      words = match system.cutoff_faults[attempt - 1] {
+        :no_answer => "got no answer"
+        :still_writable => "left the original writable"
       }
 
-      words = if fault is :no_answer { "got no answer" } else { "left the original writable" }
-      lines.push((at, "{system.name}: cutoff attempt {attempt} {words}"))
-      if attempt == plan.cutoff_attempts {
-        lines.push((at, "{system.name}: cutoff given up, original may still be writing"))
-      }
+      lines.push((system.cutoff_time * attempt, "{system.name}: cutoff attempt {attempt} {words}"))
     }
+
+    ending = if cutoff.is_confirmed {
+      "original refused a test write, cutoff confirmed"
+    } else {
+      "cutoff given up, original may still be writing"
+    }
+
+    lines.push((cutoff.end, "{system.name}: {ending}"))
   }
 
   lines
 }
 
-// Has a line for each time that something new is said of a function or a replacement.
-data Changes { lines: List<(Duration, Text)> = [], latest: Map<Text, Text> = Map() }
-
-fn Changes.say(edit self, at: Duration, name: Str, words: Str, detail: Str = "") {
-  if @latest.get(name) is some(said) and said == words { return }
-  @latest[name] = words
-  @lines.push((at, "{name}: {words}{detail}"))
-}
-
-fn site_lines(plan: Plan) -> List<(Duration, Text)> {
-  var changes = Changes {}, placed = Set<SystemId>(), began = Map<SystemId, Duration>()
-  history = history_of(plan)
-
-  // Minute -1 stands for the first choice, which is made at 0s but before any news.
-  for minute in -1..=last_minute {
-    now = 1m * minute
-    at = max(now, 0s)
-    picture = history.pictures.get(minute) else Picture {}
-    warm = history.warm.get(minute) else first_warm(plan)
-
-    var wanted = Set<SystemId>()
-    for rank, function in plan.functions {
-      needed = machines_of(plan, function.needs.difference(wanted))
-      free = machines_left(plan, now) - machines_of(plan, wanted)
-      if is_hopeless(plan, function, now) {
-        changes.say(at, function.name, "given up, as it needs a system that couldn't be cut off")
-      } else if needed > free {
-        changes.say(at, function.name, "given up, ", no_room_text(needed, free))
-      } else {
-        wanted.add_all(function.needs)
-        is_back = picture.functions.has(rank)
-        if not is_back or function.needs.any(id => not placed.has(id)) {
-          changes.say(at, function.name, "chosen for recovery")
-        }
-
-        if is_back { changes.say(at, function.name, "BACK IN SERVICE") }
-      }
-    }
-
-    // When machines are given out, a startup that begins this minute has yet to finish.
-    up_already = picture.systems.filter(id => began.has(id))
-    for id, system in plan.systems {
-      if not wanted.has(id) {
-        if placed.swap_remove(id) { changes.say(at, system.name, "replacement stopped") }
-        _ = began.swap_remove(id)
-        continue
-      }
-
-      awaited = system.depends_on.filter(other => not up_already.has(other))
-      if placed.add(id) and not awaited.is_empty() {
-        names = awaited.sorted().map(other => plan.systems[other].name).join(", ")
-        changes.say(at, system.name, "replacement waiting for {names}")
-      }
-
-      if system.depends_on.any(other => not picture.systems.has(other)) { continue }
-      first_words = if warm.has(id) and is_cut_off(plan, system, now) {
-        "replacement already running"
-      } else if warm.has(id) {
-        "replacement already running, read-only until the cutoff is confirmed"
-      } else {
-        "replacement starting"
-      }
-
-      if not began.has(id) { changes.say(at, system.name, first_words) }
-      is_ready = began.get_or_insert(id, at) + system.startup_time <= now
-      if picture.systems.has(id) {
-        changes.say(at, system.name, "replacement accepts writes")
-      } else if is_ready and not warm.has(id) {
-        changes.say(at, system.name, "replacement ready, read-only until the cutoff is confirmed")
-      }
-    }
+// What the timeline says of a function from one minute to the next.
+fn function_changes(plan: Plan, rank: Int, earlier: Site, site: Site) -> List<Text> {
+  var said = List<Text>()
+  was = earlier.decisions.get(rank)
+  match site.decisions[rank] {
+    :retained if was is not some(:retained) => said.push("chosen for recovery")
+    :blocked(_) if was is not some(:blocked(_)) =>
+      said.push("given up, as it needs a system that couldn't be cut off")
+    :no_room(needed, free) if was is not some(:no_room(_, _)) =>
+      said.push("given up, {no_room_text(needed, free)}")
+    else => {}
   }
 
-  changes.lines
+  if site.is_back(plan, rank) and not earlier.is_back(plan, rank) { said.push("BACK IN SERVICE") }
+  said
 }
+
+// What it says of a replacement.
+fn replacement_changes(plan: Plan, id: SystemId, earlier: Site, site: Site) -> List<Text> {
+  var said = List<Text>()
+  was = earlier.replacements.get(id)
+  replacement = site.replacements.get(id) else {
+    if was is not none { said.push("stopped") }
+    return said
+  }
+
+  // When machines are given out, a startup that begins this minute has yet to finish.
+  awaited = plan.systems[id].depends_on.filter(other => {
+    not site.is_up(other) or earlier.replacements.get(other)?.began is none
+  })
+
+  if was is none and not awaited.is_empty() {
+    said.push("waiting for {names_of(plan, awaited.sorted())}")
+  }
+
+  if replacement.began != was?.began {
+    words = if not replacement.is_warm {
+      "starting"
+    } else if cutoff_of(plan, id).is_confirmed_by(site.now()) {
+      "already running"
+    } else {
+      "already running, read-only until the cutoff is confirmed"
+    }
+
+    said.push(words)
+  }
+
+  if replacement.up != was?.up {
+    said.push("accepts writes")
+  } else if replacement.finished != was?.finished and not replacement.is_warm {
+    said.push("ready, read-only until the cutoff is confirmed")
+  }
+
+  said
+}
+
+// The account
 
 // The whole of the account. Only the padding of its tables is left to a library.
 pub fn modeled_account(plan: Plan) -> Text {
   history = history_of(plan)
-  pictures = history.pictures
-  left = max(plan.machines - plan.aftershocks.sum(shock => shock.machines_lost), 0)
-  var running = Set<SystemId>(), free = left, reasons = "", chains = "", late = 0, down = 0
+  last = history[history.size - 1]
   var rows: List<List<Text>> = [
     cells("#|Function|Result|Deadline|Data lost|Returned|Data age|Given up"),
   ]
+  var reasons = List<Text>(), chains = List<Text>()
   for rank, function in plan.functions {
-    spells = spells_of(pictures, rank)
-    var verdict = "down"
-    if reason_to_stay_down(plan, function, running, free) is some(reason) {
-      reasons.add("{function.name}: {reason}\n")
-      down += 1
-    } else {
-      free -= machines_of(plan, function.needs.difference(running))
-      running.add_all(function.needs)
-      delay = spells[spells.size - 1].0 - function.deadline
-      verdict = if delay > 0s { "{clock_text(delay)} late" } else { "on time" }
-      if delay > 0s {
-        late += 1
-        chains.add("{function.name}: {history.explain(plan, function.listed.keys())}\n")
-      }
+    spells = spells_of(plan, history, rank)
+    var verdict = "on time"
+    if reason_text(plan, last.decisions[rank]) is some(reason) {
+      verdict = "down"
+      reasons.push("{function.name}: {reason}\n")
+    } else if spells.last() is some((from, _)) and from > function.deadline {
+      verdict = "{clock_text(from - function.deadline)} late"
+      chains.push("{function.name}: {last.explain(plan, function.listed.keys())}\n")
     }
 
-    lost = function.needs.map(id => plan.systems[id].copy_age).max() else panic("it needs a system")
-    start = "{rank + 1}|{function.name}|{verdict}|{clock_text(function.deadline)}"
-    if spells.is_empty() { rows.push(cells("{start}|-|never|-")) }
-    for at, (from, until) in spells {
-      lead = if at == 0 { "{start}|{clock_text(lost)}" } else { "||||" }
-      end = until.map(time => clock_text(time)) else ""
-      rows.push(cells("{lead}|{clock_text(from)}|{clock_text(lost + from)}|{end}"))
-    }
+    rows.append(function_rows(plan, rank, verdict, spells))
   }
 
-  "Functions: {plan.functions.size - late - down} on time, {late} late, {down} down\n"
-    + "Machines: {plan.machines} at first, {left} left, {left - free} in use\n"
-    + warning(plan)
-    + "Times are counted from the earthquake.\n"
+  summary(plan, last, late: chains.size, down: reasons.size)
     + "\nFunctions\n---------\n{unicode.format_table(rows, [:right])}"
-    + (if down > 0 {
-      "\nWhy functions stayed down\n-------------------------\n{reasons}"
-    } else {
-      ""
-    })
-    + (if late > 0 {
-      "\nWhy functions were late\n-----------------------\n{chains}"
-    } else {
-      ""
-    })
-    + "\nSystems\n-------\n{system_table(plan, pictures)}"
+    + headed("\nWhy functions stayed down\n-------------------------\n", reasons)
+    + headed("\nWhy functions were late\n-----------------------\n", chains)
+    + "\nSystems\n-------\n{system_table(plan, history)}"
 }
 
-fn warning(plan: Plan) -> Text {
-  writing = plan.systems.filter(system => system.cutoff_faults.size >= plan.cutoff_attempts)
-  if writing.is_empty() { return "" }
-  "Originals that may still be writing: {writing.map(system => system.name).join(", ")}\n"
+fn summary(plan: Plan, last: Site, late: Int, down: Int) -> Text {
+  left = machines_left(plan, last.now())
+  in_use = machines_of(plan, Set.of(last.replacements.keys()))
+  writing = List
+    .filled_by(plan.systems.size, id => SystemId(id))
+    .filter(id => not cutoff_of(plan, id).is_confirmed)
+  warning = "Originals that may still be writing: {names_of(plan, writing)}\n"
+  "Functions: {plan.functions.size - late - down} on time, {late} late, {down} down\n"
+    + "Machines: {plan.machines} at first, {left} left, {in_use} in use\n"
+    + (if writing.is_empty() { "" } else { warning })
+    + "Times are counted from the earthquake.\n"
 }
 
 // When the function returned each time, and when it was given up again.
-fn spells_of(pictures: [Picture], rank: Int) -> List<(Duration, Duration?)> {
-  is_up = pictures.map(picture => picture.functions.has(rank))
+fn spells_of(plan: Plan, history: [Site], rank: Int) -> List<(Duration, Duration?)> {
+  is_back = history.map(site => site.is_back(plan, rank))
   var spells = List<(Duration, Duration?)>()
-  for minute in 0..is_up.size {
-    if is_up[minute] and (minute == 0 or not is_up[minute - 1]) {
-      spells.push((1m * minute, is_up[minute..].find(false).map(length => 1m * (minute + length))))
+  for at in 1..history.size {
+    if is_back[at] and not is_back[at - 1] {
+      until = is_back[at..].find(false).map(length => history[at + length].now())
+      spells.push((history[at].now(), until))
     }
   }
 
   spells
 }
 
-// `running` is what the higher functions keep, and `free` is the room that they leave.
-fn reason_to_stay_down(plan: Plan, function: Function, running: Set<SystemId>, free: Int) -> Text? {
-  hopeless =
-    function.needs.keys().filter(id => plan.systems[id].cutoff_faults.size >= plan.cutoff_attempts)
-  if not hopeless.is_empty() {
-    names = hopeless.map(id => plan.systems[id].name).join(", ")
-    return "no cutoff was confirmed for {names}, which may still be writing at the main site"
+fn function_rows(
+  plan: Plan,
+  rank: Int,
+  verdict: Str,
+  spells: [(Duration, Duration?)],
+) -> List<List<Text>> {
+  function = plan.functions[rank]
+  lost = function.needs.map(id => plan.systems[id].copy_age).max() else panic("it needs a system")
+  start = "{rank + 1}|{function.name}|{verdict}|{clock_text(function.deadline)}"
+  var rows = List<List<Text>>()
+  if spells.is_empty() { rows.push(cells("{start}|-|never|-")) }
+  for at, (from, until) in spells {
+    lead = if at == 0 { "{start}|{clock_text(lost)}" } else { "||||" }
+    end = until.map(time => clock_text(time)) else ""
+    rows.push(cells("{lead}|{clock_text(from)}|{clock_text(lost + from)}|{end}"))
   }
 
-  needed = machines_of(plan, function.needs.difference(running))
-  if needed <= free { none } else { no_room_text(needed, free) }
+  rows
 }
+
+// Why a function stayed down, or none if it didn't.
+fn reason_text(plan: Plan, decision: Decision) -> Text? {
+  match decision {
+    :retained => none
+    :blocked(ids) => "no cutoff was confirmed for {names_of(plan, ids)}, which may still be writing at the main site"
+    :no_room(needed, free) => no_room_text(needed, free)
+  }
+}
+
+// What led to the last of these systems being up.
+fn Site.explain(self, plan: Plan, ids: [SystemId]) -> Text {
+  up_at = Map.of(ids, id => (id, known(@replacements[id].up)))
+  tied = ids.filter(one => ids.all(other => up_at[other] <= up_at[one]))
+  id = tied.sorted()[0]
+  system = plan.systems[id]
+  replacement = @replacements[id]
+  confirmed = cutoff_of(plan, id).end
+  cause = if confirmed > known(replacement.finished) {
+    "{system.name} cut off at {clock_text(confirmed)}"
+  } else if known(replacement.began) > replacement.placed {
+    @explain(plan, system.depends_on)
+  } else {
+    "{system.name} given machines at {clock_text(replacement.placed)}"
+  }
+
+  "{cause}, {system.name} up at {clock_text(up_at[id])}"
+}
+
+fn known(time: Duration?) -> Duration { time else panic("a system that's up has taken every step") }
+
+fn system_table(plan: Plan, history: [Site]) -> Text {
+  var rows: List<List<Text>> = [
+    cells("System|Machines|Failed cutoffs|Original cut off|Writes opened|Now"),
+  ]
+  for id, system in plan.systems {
+    cutoff = cutoff_of(plan, id)
+    cut_off = if cutoff.is_confirmed { clock_text(cutoff.end) } else { "NOT CONFIRMED" }
+    opened =
+      history.first_where(site => site.is_up(id)).map(site => clock_text(site.now())) else "never"
+    now = if history[history.size - 1].is_up(id) { "up" } else { "off" }
+    rows.push(cells("{system.name}|{system.machines}|{cutoff.failures}|{cut_off}|{opened}|{now}"))
+  }
+
+  unicode.format_table(rows, [])
+}
+
+fn headed(heading: Str, lines: [Text]) -> Text {
+  if lines.is_empty() { "" } else { heading + lines.join("") }
+}
+
+fn cells(row: Str) -> List<Text> { row.split('|').map(cell => copy cell) }
+
+// Words that both use
 
 fn no_room_text(needed: Int, free: Int) -> Text {
   "no room (it needs {machines_text(needed)}, with {free} left after higher functions)"
@@ -328,32 +415,7 @@ fn machines_text(count: Int) -> Text {
   if count == 1 { "1 machine" } else { "{count} machines" }
 }
 
-fn system_table(plan: Plan, pictures: [Picture]) -> Text {
-  var rows: List<List<Text>> = [
-    cells("System|Machines|Failed cutoffs|Original cut off|Writes opened|Now"),
-  ]
-  for id, system in plan.systems {
-    failed = min(system.cutoff_faults.size, plan.cutoff_attempts)
-    cut_off = if failed < plan.cutoff_attempts {
-      clock_text(system.cutoff_time * (failed + 1))
-    } else {
-      "NOT CONFIRMED"
-    }
-
-    first_minute = pictures.find_where(picture => picture.systems.has(id))
-    opened = first_minute.map(minute => clock_text(1m * minute)) else "never"
-    now = if pictures[last_minute].systems.has(id) { "up" } else { "off" }
-    rows.push(cells("{system.name}|{system.machines}|{failed}|{cut_off}|{opened}|{now}"))
-  }
-
-  unicode.format_table(rows, [])
-}
-
-fn machines_of(plan: Plan, ids: Set<SystemId>) -> Int {
-  ids.keys().sum(id => plan.systems[id].machines)
-}
-
-fn cells(row: Str) -> List<Text> { row.split('|').map(cell => copy cell) }
+fn names_of(plan: Plan, ids: [SystemId]) -> Text { ids.map(id => plan.systems[id].name).join(", ") }
 
 // A sketch's times are whole minutes, and under an hour.
 fn clock_text(time: Duration) -> Text {
