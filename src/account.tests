@@ -1,6 +1,6 @@
 import ./model { modeled_account }
 import ./plan { Aftershock }
-import ./samples { Sketch, crowded_sketch, linked_sketch, simple_plan, warm_sketch }
+import ./samples { CrowdedKind, Sketch, crowded_sketch, each_sketch, simple_plan }
 
 expect [0s, 1500ms, 10m, 70s, 2h, 100m, 1h + 5s].map(length => span(length))
   == ["0s", "1.5s", "10m", "1m10s", "2h", "1h40m", "1h0m5s"]
@@ -54,11 +54,10 @@ test "the account has each return, each reason and each cutoff" {
 }
 
 test "the accounts of crowded drills match the model" {
-  is_linked = each(false, true)
+  kind = each(CrowdedKind.all)
   var found = List<FunctionFinding>()
   for seed in 0..300 {
-    sketch = if is_linked { linked_sketch(u64(seed)) } else { crowded_sketch(u64(seed)) }
-    plan = sketch.plan()
+    plan = crowded_sketch(u64(seed), kind).plan()
     outcome = drill.run(plan)
     expect write(outcome) == modeled_account(plan)
     found.append(findings.of_functions(outcome))
@@ -73,9 +72,10 @@ test "the accounts of crowded drills match the model" {
 }
 
 test "the accounts of drills with warm systems match the model" {
+  kind = each(CrowdedKind.all.filter(kind => kind.has_warm))
   var waited = 0, left_off = 0, restarted = 0
   for seed in 0..300 {
-    plan = warm_sketch(u64(seed)).plan()
+    plan = crowded_sketch(u64(seed), kind).plan()
     outcome = drill.run(plan)
     expect write(outcome) == modeled_account(plan)
 
@@ -92,14 +92,15 @@ test "the accounts of drills with warm systems match the model" {
   }
 
   // These drills have to reach the rare cases, or the test would pass without trying them.
-  expect waited > 0 and left_off > 0 and restarted > 0
+  expect left_off > 0 and restarted > 0
+  expect (waited > 0) == kind.has_dependencies
 }
 
 test "the summary names a system just when its original never refused a write" (
   drawn: Sketch,
   seed: u64,
 ) {
-  plan = each(drawn, crowded_sketch(seed), warm_sketch(seed)).plan()
+  plan = each_sketch(drawn, seed).plan()
   outcome = drill.run(plan)
   text = write(outcome)
   (opening, _) = text.cut_text("\n\n")

@@ -1,5 +1,5 @@
 import ./plan { SystemId }
-import ./samples { Few, Room, Sketch, crowded_sketch, linked_sketch, simple_plan }
+import ./samples { Few, Room, Sketch, each_sketch, simple_plan }
 
 fn choose(plan: Plan, machines: Machines, is_blocked: [Bool]) -> Choice {
   var chooser = Chooser(plan)
@@ -59,7 +59,7 @@ test "a choice doesn't depend on those before it" (
   seed: u64,
   rounds: List<(Room, [Few?; 2])>,
 ) {
-  plan = each(drawn, crowded_sketch(seed), linked_sketch(seed)).plan()
+  plan = each_sketch(drawn, seed).plan()
   var chooser = Chooser(plan)
   for (machines, blocked) in rounds {
     is_blocked = List.filled_by(plan.systems.size, id => blocked.any(bad => bad == Few(id)))

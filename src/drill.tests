@@ -2,7 +2,7 @@ import ./account
 import ./journal { Change }
 import ./model { Picture, last_minute, modeled }
 import ./plan { Aftershock }
-import ./samples { Sketch, confirmation, crowded_sketch, linked_sketch, simple_plan, warm_sketch }
+import ./samples { CrowdedKind, Sketch, confirmation, crowded_sketch, each_sketch, simple_plan }
 import ./timeline
 
 fn Outcome.times(self, change: Change) -> List<Duration> {
@@ -64,9 +64,7 @@ test "every order of tasks gives the same account of any plan" (sketch: Sketch) 
 }
 
 test "every order of tasks gives the same account of a crowded site" (seed: u64) {
-  expect_same_in_every_order(
-    each(crowded_sketch(seed), linked_sketch(seed), warm_sketch(seed)).plan()
-  )
+  expect_same_in_every_order(crowded_sketch(seed, each(CrowdedKind.all)).plan())
 }
 
 test "every order of tasks gives the same account when the jobs overflow their queue" {
@@ -101,7 +99,7 @@ fn Outcome.picture(self, now: Duration) -> Picture {
 }
 
 test "each minute of a drill matches the model" (drawn: Sketch, seed: u64) {
-  sketch = each(drawn, crowded_sketch(seed), linked_sketch(seed), warm_sketch(seed))
+  sketch = each_sketch(drawn, seed)
   outcome = run(sketch.plan())
   for minute, picture in modeled(sketch.plan()) { expect outcome.picture(1m * minute) == picture }
 
@@ -110,7 +108,7 @@ test "each minute of a drill matches the model" (drawn: Sketch, seed: u64) {
 }
 
 test "the journal has each cutoff before its replacement's first write" (drawn: Sketch, seed: u64) {
-  sketch = each(drawn, crowded_sketch(seed), linked_sketch(seed), warm_sketch(seed))
+  sketch = each_sketch(drawn, seed)
   changes = run(sketch.plan()).journal.events.map(event => event.change)
   for at, change in changes {
     if change is :replacement(id, :writable) {
@@ -123,7 +121,7 @@ test "no function would gain a minute of service if those below it didn't exist"
   drawn: Sketch,
   seed: u64,
 ) {
-  sketch = each(drawn, crowded_sketch(seed), linked_sketch(seed), warm_sketch(seed))
+  sketch = each_sketch(drawn, seed)
   whole = run(sketch.plan())
   for count in 1..sketch.functions.size {
     var plan = sketch.plan()
@@ -139,7 +137,7 @@ test "at no line of the timeline is a function back without all its systems" (
   drawn: Sketch,
   seed: u64,
 ) {
-  plan = each(drawn, crowded_sketch(seed), linked_sketch(seed), warm_sketch(seed)).plan()
+  plan = each_sketch(drawn, seed).plan()
   var picture = Picture {}
   for event in run(plan).journal.events {
     picture.apply(event.change)
@@ -150,7 +148,7 @@ test "at no line of the timeline is a function back without all its systems" (
 }
 
 test "nothing runs without the writes of all that it depends on" (drawn: Sketch, seed: u64) {
-  plan = each(drawn, linked_sketch(seed), warm_sketch(seed)).plan()
+  plan = each_sketch(drawn, seed).plan()
   events = run(plan).journal.events
   var picture = Picture {}, running = Set<Int>()
   for at, event in events {
@@ -167,7 +165,7 @@ test "nothing runs without the writes of all that it depends on" (drawn: Sketch,
 }
 
 test "being warm changes no choice, and makes nothing later" (drawn: Sketch, seed: u64) {
-  plan = each(drawn, warm_sketch(seed)).plan()
+  plan = each_sketch(drawn, seed).plan()
   var cold_plan = copy plan
   for edit system in cold_plan.systems { system.is_warm = false }
   warm = run(plan)

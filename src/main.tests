@@ -10,8 +10,7 @@ fn with_tool(scene: fn()) {
   scenarios.run(main, autostart: false, files: [("bank.json", bank)], scene)
 }
 
-// A case is a plan, NAME.json. Unless it's refused, NAME.txt has all that the command prints for
-// it.
+// A case is a plan, NAME.json. Unless it's refused, NAME.txt has all that it prints.
 fn case_file(name: Str) -> Text {
   file = cases.first_where(file => file.0 == name) else panic("there's no such case")
   file.1.utf8_lossy()

@@ -1,5 +1,5 @@
 import random
-import ./samples { Sketch, linked_sketch }
+import ./samples { Sketch, each_sketch }
 
 const example = `{"machines": 4,`
   + `"systems": [`
@@ -142,7 +142,7 @@ test "startups count against the clock's limit along a chain, and not side by si
 }
 
 test "a function needs what the model says, in the same order" (drawn: Sketch, seed: u64) {
-  sketch = each(drawn, linked_sketch(seed))
+  sketch = each_sketch(drawn, seed)
   plan = parse(sketch.json())
   expect plan == sketch.plan()
   expect plan.functions.map(function => function.needs.keys())

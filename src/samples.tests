@@ -77,19 +77,32 @@ pub data Sketch {
   aftershocks: Short<AftershockSketch>,
 }
 
-// A site that's short of room, and loses it a little at a time. Generated sketches seldom have a
-// function that's given up and comes back, and these often do.
-pub fn crowded_sketch(seed: u64) -> Sketch {
+// A test's drawn sketch seldom has a function that's given up and comes back. A crowded site often
+// does, since it's short of room and loses it a little at a time. These are its kinds.
+pub table CrowdedKind | has_dependencies: Bool | has_warm: Bool {
+  plain               | false                  | false
+  linked              | true                   | false
+  warm                | false                  | true
+  linked_and_warm     | true                   | true
+}
+
+// Runs the test once with its drawn sketch, and once with each kind of crowded site.
+pub fn each_sketch(drawn: Sketch, seed: u64) -> Sketch {
+  each(drawn, crowded_sketch(seed, each(CrowdedKind.all)))
+}
+
+pub fn crowded_sketch(seed: u64, kind: CrowdedKind) -> Sketch {
   var rng = random.new(seed)
+  room_for_dependencies = if kind.has_dependencies { rng.below(5) } else { 0 }
   Sketch {
-    machines: 4 + rng.below(7),
+    machines: 4 + rng.below(7) + room_for_dependencies,
     retries: rng.below(3),
     systems: [
-      crowded_system(edit rng),
-      crowded_system(edit rng),
-      crowded_system(edit rng),
-      crowded_system(edit rng),
-      crowded_system(edit rng),
+      crowded_system(edit rng, kind),
+      crowded_system(edit rng, kind),
+      crowded_system(edit rng, kind),
+      crowded_system(edit rng, kind),
+      crowded_system(edit rng, kind),
     ],
     functions: List.filled_by(6, _ => {
       first = rng.below(5)
@@ -103,34 +116,22 @@ pub fn crowded_sketch(seed: u64) -> Sketch {
   }
 }
 
-fn crowded_system(edit rng: random.Rng) -> SystemSketch {
-  SystemSketch {
+fn crowded_system(edit rng: random.Rng, kind: CrowdedKind) -> SystemSketch {
+  var system = SystemSketch {
     machines: 1 + rng.below(4),
     startup: rng.below(4),
     cutoff: rng.below(3),
     age: rng.below(5),
     faults: List.filled_by(max(rng.below(8) - 4, 0), _ => CutoffFault.all[rng.below(2)]),
   }
-}
 
-// A crowded site whose systems depend on each other, with a little more room for what they add.
-pub fn linked_sketch(seed: u64) -> Sketch {
-  var sketch = crowded_sketch(seed), rng = random.new(~seed)
-  sketch.machines += rng.below(5)
-  for edit system in sketch.systems {
+  if kind.has_dependencies {
     system.layer = rng.below(5)
     system.links = List.filled_by(rng.below(6), _ => rng.below(5))
   }
 
-  sketch
-}
-
-// A crowded site, with or without dependencies, that keeps about half of its replacements warm.
-pub fn warm_sketch(seed: u64) -> Sketch {
-  var rng = random.new(seed +% 1)
-  var sketch = if rng.below(3) == 0 { crowded_sketch(seed) } else { linked_sketch(seed) }
-  for edit system in sketch.systems { system.warm = rng.below(2) == 0 }
-  sketch
+  if kind.has_warm { system.warm = rng.below(2) == 0 }
+  system
 }
 
 fn Sketch.dependencies(self, id: Int) -> List<SystemId> {

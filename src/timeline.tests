@@ -1,6 +1,6 @@
 import ./model { modeled_timeline }
 import ./plan { Aftershock }
-import ./samples { Sketch, crowded_sketch, linked_sketch, simple_plan, warm_sketch }
+import ./samples { Sketch, each_sketch, simple_plan }
 
 test "the timeline tells every kind of event" {
   var plan = simple_plan(2, [2, 1], [[0], [1]])
@@ -33,7 +33,7 @@ test "the timeline tells every kind of event" {
 }
 
 test "the timeline has just the model's lines" (drawn: Sketch, seed: u64) {
-  plan = each(drawn, crowded_sketch(seed), linked_sketch(seed), warm_sketch(seed)).plan()
+  plan = each_sketch(drawn, seed).plan()
   body = write(drill.run(plan)).trim_prefix("\nTimeline\n--------\n")
   printed = body.lines().map(line => {
     (at, some(words)) = line.trim().cut(' ') else panic("each line has a time and some words")
@@ -47,7 +47,7 @@ test "a running replacement awaits its cutoff just when no earlier line confirme
   drawn: Sketch,
   seed: u64,
 ) {
-  plan = each(drawn, linked_sketch(seed), warm_sketch(seed)).plan()
+  plan = each_sketch(drawn, seed).plan()
   text = write(drill.run(plan))
   for system in plan.systems {
     var is_confirmed = false
