@@ -6,12 +6,15 @@ import ./plan { CutoffFault, Function, Machines, Plan, System, SystemId }
 // What the standby site knows of a system's old copy. Unless it's `cut_off`, it may be writing.
 pub type Original = unconfirmed | cut_off(Confirmation) | given_up
 
+// A replacement is warm if it was kept running before the earthquake, and has never been off since.
+pub type Warmth = warm | cold
+
 // One that's `waiting` has its machines, but something that it depends on doesn't yet accept
-// writes. A warm one that has never been off goes on to `already_running`, where it's read-only,
-// instead of `starting` and `read_only`.
+// writes. A warm one goes on to `already_running`, where it's read-only, instead of `starting` and
+// `read_only`.
 pub type Replacement =
   | off
-  | waiting(is_warm: Bool)
+  | waiting(Warmth)
   | starting(since: Duration)
   | read_only
   | already_running
@@ -96,8 +99,8 @@ pub type Standby { pub readonly plan: Plan, pub readonly status: Status, chooser
       if earlier is not :off and is_needed(@plan, @status, id) {
         @status.replacements.get(id) is some(later)
           and (later == earlier
-            or (earlier is :waiting(false) and later is :starting(_))
-            or (earlier is :waiting(true) and later is :already_running)
+            or (earlier is :waiting(:cold) and later is :starting(_))
+            or (earlier is :waiting(:warm) and later is :already_running)
             or (earlier is not :waiting(_) and later is :writable)
             or (earlier is :starting(_) and later is :read_only))
       }
@@ -119,7 +122,7 @@ pub type Standby { pub readonly plan: Plan, pub readonly status: Status, chooser
     every id, earlier in old @status.replacements {
       @status.replacements.get(id) is some(later)
         and (if skips_startup(later) { skips_startup(earlier) })
-        and (if earlier is :off | :waiting(false) { not is_ready(later) })
+        and (if earlier is :off | :waiting(:cold) { not is_ready(later) })
     }
   }
 
@@ -138,7 +141,7 @@ pub spec fn machines_taken(news: News) -> Int {
 pub spec fn is_ready(replacement: Replacement) -> Bool { replacement is :read_only | :writable }
 
 pub spec fn skips_startup(replacement: Replacement) -> Bool {
-  replacement is :waiting(true) | :already_running
+  replacement is :waiting(:warm) | :already_running
 }
 
 pub spec fn confirms(news: [News], id: Int) -> Bool {
@@ -176,7 +179,8 @@ pub fn Standby.new(take plan: Plan) -> Standby {
   var chooser = Chooser(plan)
   chosen = chooser.choose(plan, plan.machines, originals.map(original => original is :given_up))
   var replacements = List.filled_by(plan.systems.size, id => {
-    if chosen.is_needed[id] { Replacement.waiting(plan.systems[id].is_warm) } else { :off }
+    warmth = if plan.systems[id].is_warm { Warmth.warm } else { :cold }
+    if chosen.is_needed[id] { Replacement.waiting(warmth) } else { :off }
   })
 
   begin_startups(edit replacements, plan.systems, 0s)
@@ -227,15 +231,15 @@ pub fn Standby.hear(edit self, now: Duration, news: [News]) {
   claim every id, replacement in @status.replacements {
     if is_needed(@plan, @status, id) {
       match (old @status.replacements)[id] {
-        :off | :waiting(false) => if can_start(@plan.systems[id], @status.replacements) {
+        :off | :waiting(:cold) => if can_start(@plan.systems[id], @status.replacements) {
           replacement == :starting(now)
         } else {
-          replacement is :waiting(false)
+          replacement is :waiting(:cold)
         }
-        :waiting(true) => if can_start(@plan.systems[id], @status.replacements) {
+        :waiting(:warm) => if can_start(@plan.systems[id], @status.replacements) {
           replacement is :already_running
         } else {
-          replacement is :waiting(true)
+          replacement is :waiting(:warm)
         }
         :starting(since) => if finishes(news, id, since) {
           is_ready(replacement)
@@ -311,7 +315,7 @@ fn Status.record(edit self, news: News) {
 
 table next_state(replacement: Replacement, is_wanted: Bool, original: Original) -> Replacement {
   _                              | false | _           => :off
-  :off                           | true  | _           => :waiting(is_warm: false)
+  :off                           | true  | _           => :waiting(:cold)
   :read_only or :already_running | true  | :cut_off(_) => :writable
   _                              | true  | _           => replacement
 }
@@ -321,16 +325,16 @@ fn begin_startups(edit replacements: [Replacement], systems: [System], now: Dura
   require replacements.size == systems.size
   claim every id, earlier in old replacements {
     replacements[id] == match earlier {
-      :waiting(false) if can_start(systems[id], old replacements) => :starting(now)
-      :waiting(true) if can_start(systems[id], old replacements) => :already_running
+      :waiting(:cold) if can_start(systems[id], old replacements) => :starting(now)
+      :waiting(:warm) if can_start(systems[id], old replacements) => :already_running
       else => earlier
     }
   }
 
   for id in 0..replacements.size {
-    if replacements[id] is :waiting(is_warm)
+    if replacements[id] is :waiting(warmth)
         and systems[id].depends_on.all(dependency => replacements[dependency] is :writable) {
-      replacements[id] = if is_warm { :already_running } else { :starting(now) }
+      replacements[id] = if warmth is :warm { :already_running } else { :starting(now) }
     }
   }
 }

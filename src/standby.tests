@@ -72,9 +72,9 @@ test "a cutoff that's confirmed can't be given up" {
 
 test "a replacement waits until all that it depends on accept writes, and read-only isn't enough" {
   var site = Standby(simple_plan(3, [1, 1, 1], [[0]], depends_on: [[1, 2]]))
-  expect site.status.replacements == [:waiting(false), :starting(0s), :starting(0s)]
+  expect site.status.replacements == [:waiting(:cold), :starting(0s), :starting(0s)]
   site.hear(10m, [:cutoff_confirmed(confirmation(1)), :started(1, 0s), :started(2, 0s)])
-  expect site.status.replacements == [:waiting(false), :writable, :read_only]
+  expect site.status.replacements == [:waiting(:cold), :writable, :read_only]
   site.hear(15m, [:cutoff_confirmed(confirmation(2))])
   expect site.status.replacements == [:starting(15m), :writable, :writable]
 }
@@ -88,10 +88,10 @@ test "a warm replacement is running at once, unless the first choice leaves it o
 
 test "a warm replacement that's stopped needs its startup, even if it was only waiting" {
   var site = Standby(simple_plan(4, [2, 1, 1], [[0], [1]], depends_on: [[], [2]], warm: [1, 2]))
-  expect site.status.replacements == [:starting(0s), :waiting(true), :already_running]
+  expect site.status.replacements == [:starting(0s), :waiting(:warm), :already_running]
   site.hear(0s, [:aftershock(1)])
   site.hear(5m, [:cutoff_given_up(0), :cutoff_confirmed(confirmation(2))])
-  expect site.status.replacements == [:off, :waiting(false), :starting(5m)]
+  expect site.status.replacements == [:off, :waiting(:cold), :starting(5m)]
   site.hear(15m, [:started(2, 5m)])
   expect site.status.replacements == [:off, :starting(15m), :writable]
 }
