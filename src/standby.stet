@@ -1,5 +1,5 @@
 // The state of the standby site, and how news changes it. The safety rules are claims on its type.
-import ./choice { Choice, Chooser, Decision, is_fair, is_needed_above, load }
+import ./choice { Chooser, Decision, is_fair, is_needed_above, load }
 import ./cutoff { Confirmation }
 import ./plan { CutoffFault, Function, Machines, Plan, System, SystemId }
 
@@ -175,27 +175,20 @@ pub fn Standby.new(take plan: Plan) -> Standby {
       == (result.plan.systems[id].is_warm and is_needed(result.plan, result.status, id))
   }
 
-  originals = List.filled(plan.systems.size, Original.unconfirmed)
+  // Warm replacements are running already. The first choice stops those that it doesn't need.
   var chooser = Chooser(plan)
-  chosen = chooser.choose(plan, plan.machines, originals.map(original => original is :given_up))
-  var replacements = List.filled_by(plan.systems.size, id => {
-    warmth = if plan.systems[id].is_warm { Warmth.warm } else { :cold }
-    if chosen.is_needed[id] { Replacement.waiting(warmth) } else { :off }
-  })
-
-  begin_startups(edit replacements, plan.systems, 0s)
-  is_back = List.filled_by(plan.functions.size, rank => {
-    chosen.decisions[rank] is :retained and has_all_up(plan.functions[rank], replacements)
-  })
-
-  status = Status {
+  var status = Status {
     machines: plan.machines,
-    decisions: chosen.decisions,
-    is_back,
-    originals,
-    replacements,
+    decisions: [],
+    is_back: List.filled(plan.functions.size, false),
+    originals: List.filled(plan.systems.size, :unconfirmed),
+    replacements: plan.systems.map(system => {
+      if system.is_warm { Replacement.waiting(:warm) } else { :off }
+    }),
   }
 
+  status.choose(plan, edit chooser)
+  status.move_on(plan, 0s)
   Standby { plan, status, chooser }
 }
 
@@ -256,8 +249,7 @@ pub fn Standby.hear(edit self, now: Duration, news: [News]) {
     }
   }
 
-  had_machines = @status.machines
-  was_blocked = @status.originals.map(original => original is :given_up)
+  grounds = @status.grounds()
   for at, item in news {
     // Without this, the proof about startups takes a long search.
     invariant every id, replacement in old @status.replacements {
@@ -268,36 +260,9 @@ pub fn Standby.hear(edit self, now: Duration, news: [News]) {
     @status.record(item)
   }
 
-  // Most news gives no grounds to choose again.
-  is_blocked = @status.originals.map(original => original is :given_up)
-  chosen = if @status.machines != had_machines or is_blocked != was_blocked {
-    @chooser.choose(@plan, @status.machines, is_blocked)
-  } else {
-    Choice {
-      decisions: @status.decisions,
-      is_needed: @status.replacements.map(replacement => replacement is not :off),
-    }
-  }
-
-  @status.replacements = List.filled_by(@plan.systems.size, id => {
-    next_state(@status.replacements[id], chosen.is_needed[id], @status.originals[id])
-  })
-
-  // What a needed system depends on is needed too, so it's never stopped from under that system.
-  proof choice.dependencies_are_needed(@plan, chosen.decisions)
-  begin_startups(edit @status.replacements, @plan.systems, now)
-
-  // A function that was back still is if it's retained, since its systems stay up.
-  @status.is_back = List.filled_by(@plan.functions.size, rank => {
-    chosen.decisions[rank] is :retained
-      and (@status.is_back[rank] or has_all_up(@plan.functions[rank], @status.replacements))
-  })
-
-  @status.decisions = chosen.decisions
-}
-
-fn has_all_up(function: Function, replacements: [Replacement]) -> Bool {
-  function.needs.all(id => replacements[id] is :writable)
+  // Most news leaves the grounds as they were, and so would lead to the same choice.
+  if @status.grounds() != grounds { @status.choose(@plan, edit @chooser) }
+  @status.move_on(@plan, now)
 }
 
 fn Status.record(edit self, news: News) {
@@ -313,11 +278,70 @@ fn Status.record(edit self, news: News) {
   }
 }
 
-table next_state(replacement: Replacement, is_wanted: Bool, original: Original) -> Replacement {
-  _                              | false | _           => :off
-  :off                           | true  | _           => :waiting(:cold)
-  :read_only or :already_running | true  | :cut_off(_) => :writable
-  _                              | true  | _           => replacement
+// All that a choice of functions depends on, besides the plan.
+data Grounds { machines: Machines, is_given_up: List<Bool> }
+
+fn Status.grounds(self) -> Grounds {
+  Grounds { machines: @machines, is_given_up: @originals.map(original => original is :given_up) }
+}
+
+// Chooses the functions, gives machines to the replacements that they need, and stops the rest.
+fn Status.choose(edit self, plan: Plan, edit chooser: Chooser) {
+  proved require chooser.is_for(plan) and @replacements.size == plan.systems.size
+  claim every id, earlier in old @replacements {
+    @replacements[id] == match earlier {
+      _ if not is_needed(plan, self, id) => :off
+      :off => :waiting(:cold)
+      else => earlier
+    }
+  }
+
+  grounds = @grounds()
+  chosen = chooser.choose(plan, grounds.machines, grounds.is_given_up)
+  for id, is_wanted in chosen.is_needed {
+    if not is_wanted {
+      @replacements[id] = :off
+    } else if @replacements[id] is :off {
+      @replacements[id] = :waiting(:cold)
+    }
+  }
+
+  // What a needed system depends on is needed too, so it's never stopped from under that system.
+  proof choice.dependencies_are_needed(plan, chosen.decisions)
+  @decisions = chosen.decisions
+}
+
+// Takes every step that's now allowed. Writes open first, since startups and returns wait for them.
+fn Status.move_on(edit self, plan: Plan, now: Duration) {
+  open_writes(edit @replacements, @originals)
+  begin_startups(edit @replacements, plan.systems, now)
+
+  // A function that was back still is if it's retained, since its systems stay up.
+  @is_back = List.filled_by(plan.functions.size, rank => {
+    @decisions[rank] is :retained
+      and (@is_back[rank] or has_all_up(plan.functions[rank], @replacements))
+  })
+}
+
+fn has_all_up(function: Function, replacements: [Replacement]) -> Bool {
+  function.needs.all(id => replacements[id] is :writable)
+}
+
+// Lets each replacement that's running accept writes, if its cutoff is confirmed.
+fn open_writes(edit replacements: [Replacement], originals: [Original]) {
+  require replacements.size == originals.size
+  claim every id, earlier in old replacements {
+    replacements[id] == match earlier {
+      :read_only | :already_running if originals[id] is :cut_off(_) => :writable
+      else => earlier
+    }
+  }
+
+  for id, original in originals {
+    if replacements[id] is :read_only | :already_running and original is :cut_off(_) {
+      replacements[id] = :writable
+    }
+  }
 }
 
 // Starts each waiting replacement whose dependencies all accept writes. A warm one skips that.
