@@ -3,6 +3,8 @@ import ./choice { Shortage }
 import ./plan { CutoffFault, Machines, Plan, SystemId }
 import ./standby { News, Original, Replacement, Standby }
 
+part proofs/journal
+
 // How a business function stands.
 pub type Service = recovering | in_service | blocked | no_room(Shortage)
 
@@ -14,6 +16,20 @@ pub type Change =
   | function(rank: Size, Service)
 
 pub data Event { at: Duration, change: Change }
+
+// The order of the timeline. What changes in one round of news is noted stage by stage, so that
+// each line comes after its cause, and within a stage in the order of the plan. An instant has
+// several rounds if one leads at once to another, as when a startup takes 0s.
+type Stage =
+  | aftershock      // The news comes first, since it causes all the rest.
+  | attempt_failed  // A cutoff's failed attempts come before its end.
+  | cutoff_ended    // That comes before the writes that it allows, or the functions that it blocks.
+  | given_up        // A function goes before its systems do, so it's never back without them.
+  | stopped         // Machines are freed before others take them.
+  | chosen          // A function is chosen before its systems start.
+  | moved_on        // A replacement waits, starts, is ready or accepts writes.
+  | after_writes    // A start or a wait is put off, if it would precede a dependency's writes.
+  | back            // A function is back only after all its systems accept writes.
 
 pub fn service(site: Standby, rank: Size) -> Service {
   require rank < site.plan.functions.size
@@ -99,9 +115,7 @@ pub fn Journal.new(plan: Plan) -> Journal {
   }
 }
 
-// Notes what has changed now that the site has heard this news. A cutoff is noted before the writes
-// that it allows, those before the starts that they allow, and a function is given up before its
-// systems stop.
+// Notes what has changed now that the site has heard this news, in the order that Stage gives.
 pub fn Journal.note(edit self, now: Duration, news: [News], site: Standby) {
   require @time <= now
 
@@ -131,13 +145,14 @@ pub fn Journal.note(edit self, now: Duration, news: [News], site: Standby) {
   }
 
   @time = now
-  @note_news(news, site)
-  @note_functions(site, state => state is :blocked | :no_room(_))
-  @note_replacements(site, state => state is :off)
-  @note_functions(site, state => state is :recovering)
-  @note_replacements(site, state => state is not :off)
-  @note_replacements(site, is_start_or_wait)  // Any that were held back.
-  @note_functions(site, state => state is :in_service)
+  changes = @in_order(@changes(news, site), site)
+  for done, change in changes {
+    invariant has_each_original(changes[done..], @originals, site)
+    invariant has_each_service(changes[done..], @services, site)
+    invariant every at in (old @events).size..@events.size { is_true_of(@events[at].change, site) }
+
+    @add(change)
+  }
 }
 
 fn Journal.add(edit self, change: Change) {
@@ -157,64 +172,79 @@ fn Journal.add(edit self, change: Change) {
   }
 }
 
-fn Journal.note_news(edit self, news: [News], site: Standby) {
-  claim every id, original in site.status.originals { @originals.get(id) == original }
+// All that has yet to be noted.
+fn Journal.changes(self, news: [News], site: Standby) -> List<Change> {
+  claim every change in result { is_true_of(change, site) }
+  claim has_each_original(result, @originals, site) and has_each_service(result, @services, site)
 
+  var changes = List<Change>()
   if news.any(item => item is :aftershock(_)) {
-    @add(:aftershock(@machines - site.status.machines, site.status.machines))
+    changes.push(:aftershock(@machines - site.status.machines, site.status.machines))
   }
 
   for item in news {
-    if item is :cutoff_failed(id, attempt, fault) { @add(:cutoff_failed(id, attempt, fault)) }
-  }
-
-  for id, original in site.status.originals {
-    // Without this, the proof takes a long search.
-    invariant every done in 0..id { @originals.get(done) == site.status.originals[done] }
-
-    if original != @originals[id] { @add(:original(id, original)) }
-  }
-}
-
-fn Journal.note_replacements(edit self, site: Standby, is_due: fn(Replacement) -> Bool) {
-  proved require every id, original in site.status.originals { @originals.get(id) == original }
-  claim @originals == old @originals and @services == old @services
-
-  for id, state in site.status.replacements {
-    if state != @replacements[id] and is_due(state) and not @is_held_back(site, id) {
-      @add(:replacement(id, state))
+    if item is :cutoff_failed(id, attempt, fault) {
+      changes.push(:cutoff_failed(id, attempt, fault))
     }
   }
-}
 
-fn is_start_or_wait(state: Replacement) -> Bool {
-  state is :waiting(_) | :starting(_) | :already_running
-}
+  for id, state in site.status.originals {
+    if state != @originals[id] { changes.push(:original(id, state)) }
+  }
 
-// A start or a wait isn't noted ahead of the writes of a system that it depends on.
-fn Journal.is_held_back(self, site: Standby, id: SystemId) -> Bool {
-  states = site.status.replacements
-  is_start_or_wait(states[id]) and site.plan.systems[id].depends_on.any(dependency => {
-    states[dependency] is :writable and @replacements[dependency] is not :writable
-  })
-}
-
-fn Journal.note_functions(edit self, site: Standby, is_due: fn(Service) -> Bool) {
-  claim every rank in 0..site.plan.functions.size {
-    state = service(site, rank)
-    rank < @services.size
-      and if is_due(state) {
-        (@services[rank] is some(:in_service)) == (state is :in_service)
-      } else {
-        @services[rank] == (old @services)[rank]
-      }
+  for id, state in site.status.replacements {
+    if state != @replacements[id] { changes.push(:replacement(id, state)) }
   }
 
   for rank in 0..site.plan.functions.size {
     state = service(site, rank)
-    is_still_short = state is :no_room(_) and @services[rank] is some(:no_room(_))
-    if @services[rank] != state and not is_still_short and is_due(state) {
-      @add(:function(rank, state))
+    if is_change_of_service(@services[rank], state) { changes.push(:function(rank, state)) }
+  }
+
+  changes
+}
+
+// A function that still lacks room isn't given up a second time, though its shortage may differ
+// after every choice. The account gives the shortage that it has at the end.
+fn is_change_of_service(noted: Service?, state: Service) -> Bool {
+  if state is :no_room(_) { noted is not some(:no_room(_)) } else { noted != state }
+}
+
+fn Journal.in_order(self, take changes: List<Change>, site: Standby) -> List<Change> {
+  claim every change in result { (old changes).has(change) }
+  claim every change in old changes { result.has(change) }
+
+  // No replacement's change comes before an original's.
+  claim every at, change in result {
+    if change is :original(_, _) {
+      every earlier in 0..at { result[earlier] is not :replacement(_, _) }
     }
   }
+
+  changes.sorted_by(change => Int(@stage(change, site)))
+}
+
+fn Journal.stage(self, change: Change, site: Standby) -> Stage {
+  match change {
+    :aftershock(_, _) => :aftershock
+    :cutoff_failed(_, _, _) => :attempt_failed
+    :original(_, _) => :cutoff_ended
+    :function(_, :blocked | :no_room(_)) => :given_up
+    :replacement(_, :off) => :stopped
+    :function(_, :recovering) => :chosen
+    :replacement(_, :read_only | :writable) => :moved_on
+    :replacement(id, :waiting(_) | :starting(_) | :already_running) => {
+      if @is_ahead_of_writes(id, site) { :after_writes } else { :moved_on }
+    }
+    :function(_, :in_service) => :back
+  }
+}
+
+// Whether the plan lists the system ahead of a dependency that has just begun to accept writes.
+fn Journal.is_ahead_of_writes(self, id: SystemId, site: Standby) -> Bool {
+  site.plan.systems[id].depends_on.any(dependency => {
+    id < dependency
+      and site.status.replacements[dependency] is :writable
+      and @replacements[dependency] is not :writable
+  })
 }

@@ -74,6 +74,16 @@ test "a start follows the writes that it waited for, even against the order of t
   ]
 }
 
+test "a start is listed out of order only to follow its dependency's writes" {
+  plan = simple_plan(4, [1, 1, 1, 1], [[0, 2, 3]], depends_on: [[1], [], [1]])
+  expect write(drill.run(plan)).lines().filter(line => line.starts_with("10m")) == [
+    "10m    s1: replacement accepts writes",
+    "10m    s2: replacement starting",
+    "10m    s3: replacement accepts writes",
+    "10m    s0: replacement starting",
+  ]
+}
+
 test "a warm replacement waits for its dependency's writes, and then has no startup" {
   var plan = simple_plan(3, [1, 1, 1], [[0]], depends_on: [[1], [2]], warm: [0, 1])
   plan.systems[0].cutoff_time = 12m
