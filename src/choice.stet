@@ -137,8 +137,8 @@ pub fn Chooser.choose(edit self, plan: Plan, machines: Machines, is_blocked: [Bo
   for rank, function in plan.functions {
     invariant decisions.size == rank and @sharing.is_for(plan)
     invariant 0 <= free and free == machines - load_above(plan, decisions, rank)
-    invariant every id, line in @sharing.lines {
-      is_held_above(line, rank) == is_needed_above(plan, decisions, rank, id)
+    invariant every id, system in @sharing.systems {
+      is_held_above(system, rank) == is_needed_above(plan, decisions, rank, id)
     }
 
     invariant every higher in 0..rank { is_fair(plan, machines, is_blocked, decisions, higher) }
@@ -165,21 +165,21 @@ pub fn Chooser.choose(edit self, plan: Plan, machines: Machines, is_blocked: [Bo
     }
   }
 
-  Choice { decisions, is_needed: @sharing.lines.map(line => line.holder() is not none) }
+  Choice { decisions, is_needed: @sharing.systems.map(system => system.holder() is not none) }
 }
 
 fn Chooser.set_blocked(edit self, plan: Plan, is_blocked: [Bool]) {
   proved require @is_for(plan) and is_blocked.size == plan.systems.size
   claim @is_for(plan) and @is_blocked == is_blocked
 
-  for id, line in @sharing.lines {
+  for id, system in @sharing.systems {
     invariant @is_for(plan) and every done in 0..id { @is_blocked[done] == is_blocked[done] }
 
     if @is_blocked[id] == is_blocked[id] { continue }
     @is_blocked[id] = is_blocked[id]
-    for done, rank in line.ranks {
+    for done, rank in system.needed_by {
       invariant every other, function in plan.functions {
-        (any at in done..line.ranks.size { line.ranks[at] == other })
+        (any at in done..system.needed_by.size { system.needed_by[at] == other })
           or @needs_blocked[other] == any need in function.needs { @is_blocked[need] }
       }
 

@@ -3,8 +3,8 @@ part of choice
 
 proof fn extra_is_added_load(plan: Plan, counts: Sharing, decisions: [Decision], rank: Int) {
   require counts.is_for(plan), 0 <= rank < plan.functions.size
-  require every id, line in counts.lines {
-    is_held_above(line, rank) == is_needed_above(plan, decisions, rank, id)
+  require every id, system in counts.systems {
+    is_held_above(system, rank) == is_needed_above(plan, decisions, rank, id)
   }
 
   claim counts.extra_machines[rank]

@@ -1,22 +1,22 @@
-// What the proofs need to know of the lines.
+// What the proofs need to know of the shared systems.
 part of sharing
 
-pub spec fn is_in_order(line: Line, functions: Int) -> Bool {
-  line.turn <= line.ranks.size and every at, rank in line.ranks {
-    rank < functions and every ahead in 0..at { line.ranks[ahead] < rank }
+pub spec fn is_in_order(system: SharedSystem, functions: Int) -> Bool {
+  system.holder_index <= system.needed_by.size and every at, rank in system.needed_by {
+    rank < functions and every ahead in 0..at { system.needed_by[ahead] < rank }
   }
 }
 
-pub spec fn are_lines_of(lines: [Line], plan: Plan) -> Bool {
-  lines.size == plan.systems.size and every id, line in lines {
-    line.machines == plan.systems[id].machines and every rank, function in plan.functions {
-      is_in_line(line, rank) == function.needs.has(id)
+pub spec fn are_systems_of(systems: [SharedSystem], plan: Plan) -> Bool {
+  systems.size == plan.systems.size and every id, system in systems {
+    system.machines == plan.systems[id].machines and every rank, function in plan.functions {
+      is_needed_by(system, rank) == function.needs.has(id)
     }
   }
 }
 
-pub spec fn are_same_lines(a: [Line], b: [Line]) -> Bool {
-  a.size == b.size and every id, line in a {
-    line.machines == b[id].machines and line.ranks == b[id].ranks
+pub spec fn differ_only_in_holders(a: [SharedSystem], b: [SharedSystem]) -> Bool {
+  a.size == b.size and every id, system in a {
+    system.machines == b[id].machines and system.needed_by == b[id].needed_by
   }
 }
