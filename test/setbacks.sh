@@ -1,17 +1,18 @@
 #!/bin/sh
 # Drills 5,000 systems whose functions are chosen again hundreds or thousands of times.
 set -eu
+. "$(dirname "$0")/helpers.sh"
 
-# Takes the expected count of functions, and then settings for plan.awk.
-drill() {
-  echo "Functions: $1" > expected
-  shift
-  awk -v count=5000 "$@" -f "$(dirname "$0")/plan.awk" > plan.json
-  (ulimit -t 30; "$PROGRAM" plan.json > account) || { echo "$*: failed, or took over 30 s"; exit 1; }
-  head -n 1 account | diff expected -
-}
+limit=30
 
-drill '0 on time, 0 late, 5000 down' -v shape=chain -v silent=1
-drill '0 on time, 0 late, 5000 down' -v shape=tiers -v silent=1
-drill '0 on time, 0 late, 5000 down' -v shape=chain -v silent=10
-drill '4000 on time, 0 late, 1000 down' -v shape=chain -v shocks=1000
+drill_within $limit -v count=5000 -v shape=chain -v silent=1
+expect_summary 'Functions: 0 on time, 0 late, 5000 down'
+
+drill_within $limit -v count=5000 -v shape=tiers -v silent=1
+expect_summary 'Functions: 0 on time, 0 late, 5000 down'
+
+drill_within $limit -v count=5000 -v shape=chain -v silent=10
+expect_summary 'Functions: 0 on time, 0 late, 5000 down'
+
+drill_within $limit -v count=5000 -v shape=chain -v shocks=1000
+expect_summary 'Functions: 4000 on time, 0 late, 1000 down'
