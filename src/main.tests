@@ -4,6 +4,8 @@ import ./model { modeled_account }
 import ./samples { Sketch }
 
 const bank: Str = embed "../examples/bank.json"
+const small: Str = embed "../examples/small.json"
+const readme: Str = embed "../README.md"
 const cases = embed "../test/cases/"
 
 fn with_tool(scene: fn()) {
@@ -135,4 +137,22 @@ test "a damaged plan is either refused or drilled to its end" (position: u16, ne
   if new_byte is some(byte) { input[index] = byte } else { input.truncate(index) }
   plan = plan_file.parse(input) catch _ { return }
   expect account.write(drill.run(plan)).starts_with("Functions: ")
+}
+
+// README.md
+
+// The text as a whole block of its own on that page.
+fn indented(text: Str) -> Text {
+  lines = text.trim().lines().map(line => if line.is_empty() { "" } else { "    {line}" })
+  "\n\n{lines.join("\n")}\n\n"
+}
+
+test "README.md shows its example's plan, and all that it prints" with scenarios {
+  with_tool(() => {
+    printed = run_command("--timeline -", input: small).stdout
+    account_text = run_command("-", input: small).stdout
+    for text in [small, account_text, printed.trim_prefix(account_text)] {
+      expect readme.contains(indented(text))
+    }
+  })
 }
