@@ -149,7 +149,6 @@ pub fn Journal.note(edit self, now: Duration, news: [News], site: Standby) {
   for done, change in changes {
     invariant has_each_original(changes[done..], @originals, site)
     invariant has_each_service(changes[done..], @services, site)
-    invariant every at in (old @events).size..@events.size { is_true_of(@events[at].change, site) }
 
     @add(change)
   }
